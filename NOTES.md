@@ -1,0 +1,27 @@
+# Notes
+
+## Open questions about the spec
+
+- **Can the valves set a speed?** The spec has the command compute speeds and lower cues, so each
+  valve is taken to be a proportional one. Every opening in the valve list gives its speed and flow.
+- **What does "pump capacity" mean?** A real pump gives less flow as the pressure rises. Here it has
+  one flow and one head, and is taken to supply both at once, so use one point of its curve.
+- **Who wins between equally important cues?** The one that's written first.
+- **Can two arcs that meet be lowered?** No. Their tilts are fixed, so lower arcs would peak apart.
+  They play in full or are dropped.
+
+## Rules that must always hold
+
+1. My open valves never demand more flow or more pressure than my pump supplies.
+2. Every jet that plays peaks on its beat, even if it was lowered.
+3. A cue never gives way to a less important one, and is lowered no further than it has to be.
+4. I'm told about every cue that was lowered or dropped, and why.
+5. Every valve opening has exactly one closing, and a valve has shut before it's opened again.
+6. The animation shows what the valve list would do.
+
+## Other rules
+
+- A valve counts against the pump from the order to open until it has finished closing, so a valve
+  that opens sooner than its stated delay can't overload the pump.
+- Water flies without air drag, under a gravity of 9.81 m/s², and every nozzle is at pond level.
+- Flows are rounded up to a whole ml/min, and times to the nearest millisecond.
