@@ -1,0 +1,67 @@
+// Works backward from the moment that a jet should peak to its speed and its valve's timings.
+import ./show { Bore, Jet, Level, Nozzle }
+
+pub const gravity = 9810  // mm/s²
+
+pub type Speed = Int where 0 <= it <= 300_000     // mm/s
+pub type Flow = Int where 0 <= it <= 200_000_000  // ml/min
+
+// One opening of a valve. It counts against the pump from `open_at` until just before `shut_at`.
+pub data Shot {
+  valve: Size,
+  open_at: Int,   // the order to open
+  close_at: Int,  // the order to close
+  shut_at: Int,   // when the valve has finished closing
+  upward: Speed,  // the vertical part of `speed`
+  speed: Speed,
+  flow: Flow,
+} where open_at < close_at <= shut_at
+
+// Gravity stops the first drop within half a millisecond of the jet's beat.
+pub spec fn peaks_on_beat(shot: Shot, jet: Jet) -> Bool {
+  climb_ms = jet.peak_at - (shot.open_at + jet.nozzle.open_delay)
+  (1000 * shot.upward - gravity * climb_ms).abs() * 2 <= gravity
+}
+
+// The speed is the greatest whole one that doesn't overshoot that share of the jet's height.
+pub spec fn reaches(shot: Shot, jet: Jet, level: Level) -> Bool {
+  needed = 2 * gravity * jet.height * level
+  100 * shot.upward * shot.upward <= needed < 100 * (shot.upward + 1) * (shot.upward + 1)
+}
+
+pub fn launch(jet: Jet, level: Level) -> Shot {
+  claim peaks_on_beat(result, jet)
+  claim reaches(result, jet, level)
+  claim result.valve == jet.nozzle.valve
+  claim result.shut_at == result.close_at + jet.nozzle.close_delay
+  claim result.shut_at - (result.open_at + jet.nozzle.open_delay) == jet.hold
+
+  upward = (2 * gravity * jet.height * level / 100).isqrt()
+  speed = (upward * 1_000_000).ceil_div(upward_share(jet.nozzle))
+  leaves_at = jet.peak_at - (1000 * upward + gravity / 2) / gravity
+  shut_at = leaves_at + jet.hold
+
+  Shot {
+    valve: jet.nozzle.valve,
+    open_at: leaves_at - jet.nozzle.open_delay,
+    close_at: shut_at - jet.nozzle.close_delay,
+    shut_at,
+    upward,
+    speed,
+    flow: flow_through(jet.nozzle.bore, speed),
+  }
+}
+
+// The millionths of a nozzle's speed that point up. That's 173,648 at the steepest tilt.
+type Share = Int where 170_000 <= it <= 1_000_000
+
+fn upward_share(nozzle: Nozzle) -> Share {
+  (nozzle.tilt_radians().cos() * 1_000_000.0).round().to_int(170_000, 1_000_000)
+    else panic("a tilt is at most 80 degrees")
+}
+
+// This is the bore's area times the speed. It's rounded up, and 355/113 is a little over pi, so the
+// pump's load is never underestimated.
+fn flow_through(bore: Bore, speed: Speed) -> Flow {
+  (355 * 3 * bore * bore * speed).ceil_div(113 * 200_000_000)
+}

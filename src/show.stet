@@ -1,0 +1,34 @@
+// What a show asks for. Lengths are in millimeters, times in milliseconds from the first beat, and
+// flows in milliliters a minute. The ranges are far beyond any garden, and keep the arithmetic
+// exact.
+
+pub type Height = Int where 10 <= it <= 100_000
+pub type Position = Int where -1_000_000 <= it <= 1_000_000
+pub type Bore = Int where 100 <= it <= 100_000     // This one is in micrometers.
+pub type Tilt = Int where -80_000 <= it <= 80_000  // Thousandths of a degree, right of upright.
+pub type Delay = Int where 0 <= it <= 60_000
+pub type Time = Int where 0 <= it <= 86_400_000
+pub type Capacity = Int where 1 <= it <= 1_000_000_000
+
+// A percentage of the height that a cue asks for.
+pub type Level = Int where 1 <= it <= 100
+
+// The head is how high the pump's pressure can throw an upright jet.
+pub data Pump { flow: Capacity, head: Height }
+
+pub data Nozzle {
+  name: Text,
+  valve: Size,  // No two nozzles of a show have the same number.
+  x: Position = 0,
+  tilt: Tilt = 0,
+  bore: Bore,
+  open_delay: Delay = 0,
+  close_delay: Delay = 0,
+}
+
+// One burst of water, whose first drop should peak at `peak_at`. It runs for longer than its valve
+// takes to close, so that the order to close comes after the valve has opened.
+pub data Jet { nozzle: Nozzle, peak_at: Time, height: Height, hold: Time }
+  where hold > nozzle.close_delay
+
+pub fn Nozzle.tilt_radians(self) -> F64 { (F64(@tilt) / 1000.0).to_radians() }
