@@ -17,6 +17,10 @@ pub data Shot {
   flow: Flow,
 } where open_at < close_at <= shut_at
 
+pub fn Shot.is_open(self, at: Int) -> Bool { @open_at <= at < @shut_at }
+
+pub fn Shot.overlaps(self, from: Int, to: Int) -> Bool { @open_at < to and from < @shut_at }
+
 // Gravity stops the first drop within half a millisecond of the jet's beat.
 pub spec fn peaks_on_beat(shot: Shot, jet: Jet) -> Bool {
   climb_ms = jet.peak_at - (shot.open_at + jet.nozzle.open_delay)

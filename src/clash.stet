@@ -1,0 +1,126 @@
+// Decides whether more shots can play beside the ones that are already booked.
+import ./launch { Shot, gravity }
+import ./show { Pump }
+
+// Why some shots can't play.
+pub type Clash =
+  | head(valve: Size)           // This jet needs more pressure than the pump has.
+  | busy(valve: Size, at: Int)  // Two shots need this valve at once.
+  | flow(at: Int)               // The open valves demand more than the pump supplies.
+
+pub spec fn demand(shots: [Shot], at: Int) -> Int {
+  shots.sum(shot => if shot.open_at <= at < shot.shut_at { shot.flow } else { 0 })
+}
+
+pub spec fn within_flow(pump: Pump, shots: [Shot]) -> Bool {
+  every at: Int { demand(shots, at) <= pump.flow }
+}
+
+pub spec fn within_head(pump: Pump, shots: [Shot]) -> Bool {
+  every shot in shots { shot.speed * shot.speed <= 2 * gravity * pump.head }
+}
+
+// Of any two shots from one valve, one has shut by the time that the other opens.
+pub spec fn take_turns(shots: [Shot]) -> Bool {
+  every i in 0..shots.size {
+    every j in 0..i {
+      if shots[i].valve == shots[j].valve {
+        shots[i].shut_at <= shots[j].open_at or shots[j].shut_at <= shots[i].open_at
+      }
+    }
+  }
+}
+
+pub spec fn is_safe(pump: Pump, shots: [Shot]) -> Bool {
+  within_flow(pump, shots) and within_head(pump, shots) and take_turns(shots)
+}
+
+pub fn find_clash(pump: Pump, booked: [Shot], added: [Shot]) -> Clash? {
+  proved require is_safe(pump, booked)
+  claim (result is none) == is_safe(pump, booked + added)
+
+  if added.first_where(shot => shot.speed * shot.speed > 2 * gravity * pump.head) is some(shot) {
+    return :head(shot.valve)
+  }
+
+  if find_busy_valve(booked, added) is some(clash) { return clash }
+  :flow(try find_overload(pump, booked, added))
+}
+
+fn find_busy_valve(booked: [Shot], added: [Shot]) -> Clash? {
+  proved require take_turns(booked)
+  claim (result is none) == take_turns(booked + added)
+
+  for i, shot in added {
+    invariant take_turns(booked + added[..i])
+
+    if first_conflict(booked, shot) is some(at) { return :busy(shot.valve, at) }
+    if first_conflict(added[..i], shot) is some(at) { return :busy(shot.valve, at) }
+  }
+
+  none
+}
+
+// Returns a time when one of the others has the shot's valve.
+fn first_conflict(others: [Shot], shot: Shot) -> Int? {
+  other = try others.first_where(
+    other => other.valve == shot.valve and other.overlaps(shot.open_at, shot.shut_at)
+  )
+  max(other.open_at, shot.open_at)
+}
+
+// Demand only rises when a valve opens, so those are the only moments to try. Shots that play
+// before or after all of the added ones make no difference, and are left out for speed.
+fn find_overload(pump: Pump, booked: [Shot], added: [Shot]) -> Int? {
+  proved require within_flow(pump, booked)
+  claim if result is some(at) { demand(booked + added, at) > pump.flow }
+  claim if result is none { within_flow(pump, booked + added) }
+
+  from = (try added.min_by(shot => shot.open_at)).open_at
+  to = (try added.max_by(shot => shot.shut_at)).shut_at
+  near = booked.filter(shot => shot.overlaps(from, to)) + added
+  for i, shot in near {
+    invariant every j in 0..i { demand(near, near[j].open_at) <= pump.flow }
+
+    if flow_at(near, shot.open_at) > pump.flow {
+      proof leave_out(booked, from, to, shot.open_at)
+      return shot.open_at
+    }
+  }
+
+  prove every at: Int { demand(booked + added, at) <= pump.flow } by {
+    leave_out(booked, from, to, at)
+    peaks_at_an_opening(near, pump.flow, at)
+  }
+
+  none
+}
+
+pub fn flow_at(shots: [Shot], at: Int) -> Int {
+  claim result == demand(shots, at)
+
+  shots.sum(shot => if shot.is_open(at) { Int(shot.flow) } else { 0 })
+}
+
+proof fn leave_out(shots: [Shot], from: Int, to: Int, at: Int) {
+  claim demand(shots.filter(shot => shot.overlaps(from, to)), at) <= demand(shots, at)
+  claim if from <= at < to {
+    demand(shots.filter(shot => shot.overlaps(from, to)), at) == demand(shots, at)
+  }
+
+  if shots.size > 0 { leave_out(shots[..shots.size - 1], from, to, at) }
+}
+
+// Every valve that's open at some time was also open when the latest of them opened.
+proof fn peaks_at_an_opening(shots: [Shot], limit: Int, at: Int) {
+  require limit >= 0, every shot in shots { demand(shots, shot.open_at) <= limit }
+  claim demand(shots, at) <= limit
+
+  if shots.filter(shot => shot.open_at <= at).max_by(shot => shot.open_at) is some(latest) {
+    sum_le(
+      shots,
+      shot => if shot.open_at <= at < shot.shut_at { shot.flow } else { 0 },
+      shot => if shot.open_at <= latest.open_at < shot.shut_at { shot.flow } else { 0 },
+    )
+  }
+}
