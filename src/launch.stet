@@ -1,5 +1,5 @@
 // Works backward from the moment that a jet should peak to its speed and its valve's timings.
-import ./show { Bore, Jet, Level, Nozzle }
+import ./show { Bore, Jet, Level }
 
 pub const gravity = 9810  // mm/s²
 
@@ -41,7 +41,7 @@ pub fn launch(jet: Jet, level: Level) -> Shot {
   claim result.shut_at - (result.open_at + jet.nozzle.open_delay) == jet.hold
 
   upward = (2 * gravity * jet.height * level / 100).isqrt()
-  speed = (upward * 1_000_000).ceil_div(upward_share(jet.nozzle))
+  speed = (upward * 1_000_000).ceil_div(jet.nozzle.aim.up)
   leaves_at = jet.peak_at - (1000 * upward + gravity / 2) / gravity
   shut_at = leaves_at + jet.hold
 
@@ -54,14 +54,6 @@ pub fn launch(jet: Jet, level: Level) -> Shot {
     speed,
     flow: flow_through(jet.nozzle.bore, speed),
   }
-}
-
-// The millionths of a nozzle's speed that point up. That's 173,648 at the steepest tilt.
-type Share = Int where 170_000 <= it <= 1_000_000
-
-fn upward_share(nozzle: Nozzle) -> Share {
-  (nozzle.tilt_radians().cos() * 1_000_000.0).round().to_int(170_000, 1_000_000)
-    else panic("a tilt is at most 80 degrees")
 }
 
 // This is the bore's area times the speed. It's rounded up, and 355/113 is a little over pi, so the

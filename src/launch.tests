@@ -1,4 +1,5 @@
 import math { pi }
+import ./show { Nozzle, Tilt, aim_for }
 
 const upright = Nozzle { name: "a", valve: 3, bore: 5000, open_delay: 80, close_delay: 120 }
 
@@ -21,7 +22,7 @@ test "a quarter of the height takes half the speed, half the time and half the f
 }
 
 test "a tilted nozzle needs more speed for the same height, but no more time" {
-  nozzle = Nozzle { ..upright, tilt: each(60_000, -60_000) }
+  nozzle = Nozzle { ..upright, aim: aim_for(each(60_000, -60_000)) }
   shot = launch(Jet { nozzle, peak_at: 5000, height: 4905, hold: 500 }, 100)
   expect (shot.upward, shot.speed, shot.open_at) == (9810, 19_620, 3920)
 }
@@ -31,15 +32,15 @@ test "a jet on the first beat opens before the music starts" {
 }
 
 test "the largest jet fits the arithmetic" {
-  nozzle = Nozzle { ..upright, bore: 100_000, tilt: 80_000 }
+  nozzle = Nozzle { ..upright, bore: 100_000, aim: aim_for(80_000) }
   shot = launch(Jet { nozzle, peak_at: 86_400_000, height: 100_000, hold: 86_400_000 }, 100)
   expect shot.speed == 255_080
 }
 
-test "speed and flow agree with the textbook's formulas" (jet: Jet, level: Level) {
-  shot = launch(jet, level)
+test "speed and flow agree with the textbook's formulas" (jet: Jet, tilt: Tilt, level: Level) {
+  shot = launch(Jet { ..jet, nozzle: Nozzle { ..jet.nozzle, aim: aim_for(tilt) } }, level)
   meters = F64(jet.height) / 1000.0 * F64(level) / 100.0
-  speed = (2.0 * 9.81 * meters).sqrt() / (F64(jet.nozzle.tilt) * pi / 180_000.0).cos()
+  speed = (2.0 * 9.81 * meters).sqrt() / (F64(tilt) * pi / 180_000.0).cos()
   expect (F64(shot.speed) / 1000.0 - speed).abs() < 0.007
 
   radius = F64(jet.nozzle.bore) / 2_000_000.0

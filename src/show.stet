@@ -9,6 +9,7 @@ pub type Tilt = Int where -80_000 <= it <= 80_000  // Thousandths of a degree, r
 pub type Delay = Int where 0 <= it <= 60_000
 pub type Time = Int where 0 <= it <= 86_400_000
 pub type Capacity = Int where 1 <= it <= 1_000_000_000
+pub type Priority = Int where -1_000_000 <= it <= 1_000_000
 
 // A percentage of the height that a cue asks for.
 pub type Level = Int where 1 <= it <= 100
@@ -16,11 +17,25 @@ pub type Level = Int where 1 <= it <= 100
 // The head is how high the pump's pressure can throw an upright jet.
 pub data Pump { flow: Capacity, head: Height }
 
+// Which way a nozzle points, as the millionths of its water's speed that go up and to the right.
+pub data Aim { up: UpwardShare, right: Int }
+
+type UpwardShare = Int where 173_648 <= it <= 1_000_000  // The least is at the steepest tilt.
+
+pub fn aim_for(tilt: Tilt) -> Aim {
+  angle = (F64(tilt) / 1000.0).to_radians()
+  Aim { up: millionths(angle.cos()), right: millionths(angle.sin()) }
+}
+
+fn millionths(share: F64) -> Int {
+  (share * 1_000_000.0).round().to_int() else panic("a sine or a cosine is from -1 to 1")
+}
+
 pub data Nozzle {
   name: Text,
   valve: Size,  // No two nozzles of a show have the same number.
   x: Position = 0,
-  tilt: Tilt = 0,
+  aim: Aim = Aim { up: 1_000_000, right: 0 },
   bore: Bore,
   open_delay: Delay = 0,
   close_delay: Delay = 0,
@@ -31,4 +46,11 @@ pub data Nozzle {
 pub data Jet { nozzle: Nozzle, peak_at: Time, height: Height, hold: Time }
   where hold > nozzle.close_delay
 
-pub fn Nozzle.tilt_radians(self) -> F64 { (F64(@tilt) / 1000.0).to_radians() }
+// Jets that play together, or not at all. If they have to be lowered, they all go to one level.
+pub data Cue {
+  name: Text,
+  line: Size = 1,          // where it's written in the show file
+  priority: Priority = 0,  // A higher one is more important.
+  floor: Level = 50,       // the lowest level at which it's still worth playing
+  jets: List<Jet>,
+}

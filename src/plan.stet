@@ -1,0 +1,86 @@
+// Shares the pump and the valves among the cues. Each cue, from the most important down, takes the
+// highest level that fits beside those ahead of it, and is never changed afterward.
+import ./clash { Clash, find_clash, is_safe }
+import ./launch { Shot, launch }
+import ./show { Cue, Level, Pump }
+
+// A clash is what went wrong at the last level that was tried and refused.
+pub type Verdict = full | lowered(Level, Clash) | dropped(Clash)
+
+// There's a shot for each of the cue's jets, in the same order, unless it was dropped.
+pub data Outcome { cue: Cue, verdict: Verdict, shots: List<Shot> }
+
+pub spec fn played(outcomes: [Outcome]) -> [Shot] { outcomes.flat_map(outcome => outcome.shots) }
+
+// The verdict tells the truth about what plays, and no higher level would have been safe.
+pub spec fn is_fair(pump: Pump, ahead: [Shot], outcome: Outcome) -> Bool {
+  cue = outcome.cue
+  match outcome.verdict {
+    :full => outcome.shots == shots_at(cue, 100)
+    :lowered(level, _) => cue.floor <= level < 100
+      and outcome.shots == shots_at(cue, level)
+      and never_fits(pump, ahead, cue, level + 1)
+    :dropped(_) => outcome.shots.size == 0 and never_fits(pump, ahead, cue, cue.floor)
+  }
+}
+
+spec fn never_fits(pump: Pump, ahead: [Shot], cue: Cue, lowest: Int) -> Bool {
+  every level: Level {
+    if level >= lowest { not is_safe(pump, ahead + shots_at(cue, level)) }
+  }
+}
+
+spec fn shots_at(cue: Cue, level: Level) -> [Shot] { cue.jets.map(jet => launch(jet, level)) }
+
+// Returns an outcome for each cue, the most important first. Equals stay in their written order.
+pub fn plan(pump: Pump, cues: [Cue]) -> List<Outcome> {
+  claim is_safe(pump, played(result))
+  claim is_permutation(result.map(outcome => outcome.cue), cues)
+  claim every i in 0..result.size {
+    every j in 0..i { result[j].cue.priority >= result[i].cue.priority }
+  }
+
+  claim every i, outcome in result { is_fair(pump, played(result[..i]), outcome) }
+
+  ranked = cues.sorted_by(cue => -cue.priority)
+  var outcomes = List<Outcome>(), booked = List<Shot>()
+  for done, cue in ranked {
+    invariant booked == played(outcomes) and is_safe(pump, booked)
+    invariant outcomes.map(outcome => outcome.cue) == ranked[..done]
+    invariant every i, outcome in outcomes { is_fair(pump, played(outcomes[..i]), outcome) }
+
+    outcome = fit(pump, booked, cue)
+    booked.extend(outcome.shots)
+    outcomes.push(outcome)
+  }
+
+  outcomes
+}
+
+// A lower jet leaves later, so it can meet a clash that a higher one misses. That's why this tries
+// every level, and doesn't bisect.
+fn fit(pump: Pump, booked: [Shot], cue: Cue) -> Outcome {
+  proved require is_safe(pump, booked)
+  claim result.cue == cue
+  claim is_safe(pump, booked + result.shots)
+  claim is_fair(pump, booked, result)
+
+  full = launch_all(cue, 100)
+  var clash = find_clash(pump, booked, full)
+    else return Outcome { cue, verdict: :full, shots: full }
+  for level in reverse cue.floor..100 {
+    invariant never_fits(pump, booked, cue, level)
+
+    shots = launch_all(cue, level)
+    clash = find_clash(pump, booked, shots)
+      else return Outcome { cue, verdict: :lowered(level, clash), shots }
+  }
+
+  Outcome { cue, verdict: :dropped(clash), shots: [] }
+}
+
+fn launch_all(cue: Cue, level: Level) -> List<Shot> {
+  claim result == shots_at(cue, level)
+
+  cue.jets.map(jet => launch(jet, level))
+}
