@@ -1,0 +1,58 @@
+// Turns shots into the timed list of orders that a valve controller follows.
+import ./clash { take_turns }
+import ./launch { Shot }
+
+pub type Action = close | open
+
+// `shot` is a position in the list that the orders were made from.
+pub data Order { at: Int, action: Action, shot: Size }
+
+spec fn is_on_time(order: Order, shots: [Shot]) -> Bool {
+  order.shot < shots.size
+    and order.at == match order.action {
+      :open => shots[order.shot].open_at
+      :close => shots[order.shot].close_at
+    }
+}
+
+spec fn times_given(orders: [Order], shot: Int, action: Action) -> Int {
+  orders.count(order => order.shot == shot and order.action == action)
+}
+
+// Returns the orders by time. In a tie, closing comes first, which frees the flow and the valve.
+pub fn orders_for(shots: [Shot]) -> List<Order> {
+  proved require take_turns(shots)
+  claim every order in result { is_on_time(order, shots) }
+  claim every shot in 0..shots.size {
+    times_given(result, shot, :open) == 1 and times_given(result, shot, :close) == 1
+  }
+
+  claim every later in 0..result.size {
+    every earlier in 0..later { result[earlier].at <= result[later].at }
+  }
+
+  // A valve is told nothing else between an opening and its closing.
+  claim every last in 0..result.size {
+    every between in 0..last {
+      every first in 0..between {
+        if result[first].shot == result[last].shot and result[between].shot != result[last].shot {
+          shots[result[between].shot].valve != shots[result[last].shot].valve
+        }
+      }
+    }
+  }
+
+  var orders = List<Order>()
+  for i, shot in shots {
+    invariant every order in orders { is_on_time(order, shots) and order.shot < i }
+    invariant every done in 0..i {
+      times_given(orders, done, :open) == 1 and times_given(orders, done, :close) == 1
+    }
+
+    orders.push(Order { at: shot.open_at, action: :open, shot: i })
+    orders.push(Order { at: shot.close_at, action: :close, shot: i })
+  }
+
+  orders.sort_by(order => (order.at, Int(order.action)))
+  orders
+}
