@@ -10,6 +10,7 @@ pub type Delay = Int where 0 <= it <= 60_000
 pub type Time = Int where 0 <= it <= 86_400_000
 pub type Capacity = Int where 1 <= it <= 1_000_000_000
 pub type Priority = Int where -1_000_000 <= it <= 1_000_000
+pub type Tempo = Int where 1000 <= it <= 1_000_000  // Thousandths of a beat a minute.
 
 // A percentage of the height that a cue asks for.
 pub type Level = Int where 1 <= it <= 100

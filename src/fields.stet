@@ -1,0 +1,141 @@
+// Reads the `key=value` words on a line of a show file, and the numbers and units in them.
+import ./show { Bore, Capacity, Delay, Height, Level, Position, Priority, Tempo, Tilt }
+
+// What's wrong with a line, in words for its author.
+pub data Mistake { message: Text }
+
+pub fn mistake(message: Str) -> Mistake { Mistake { message } }
+
+pub data Field { key: Text, value: Text }
+
+// The fields of a line that haven't been read yet.
+pub type Fields { unread: List<Field> }
+
+pub fn Fields.new(words: [Str]) -> Fields {
+  var unread = List<Field>()
+  for word in words {
+    (key, some(value)) = word.cut('=') else fail mistake("expected key=value, but found {word}")
+    if unread.any(field => field.key == key) { fail mistake("{key}= is given twice") }
+    unread.push(Field { key, value })
+  }
+
+  Fields { unread }
+}
+
+pub fn Fields.optional(edit self, key: Str) -> Field? {
+  @unread.remove(try @unread.find_where(field => field.key == key))
+}
+
+pub fn Fields.required(edit self, key: Str) -> Field {
+  @optional(key) else fail mistake("{key}= is missing")
+}
+
+// Fails if a field was never asked for, since it's probably misspelled.
+pub fn Fields.finish(self) {
+  if @unread.first() is some(field) { fail field.wrong("doesn't belong on this line") }
+}
+
+pub fn Field.wrong(self, problem: Str) -> Mistake { mistake("{@key}={@value} {problem}") }
+
+// Splits a value such as `a,b,c`.
+pub fn Field.items(self) -> List<Field> {
+  if @value.split(',').any(item => item.is_empty()) { fail @wrong("has an empty item") }
+  @value.split(',').map(item => Field { key: @key, value: item })
+}
+
+pub fn Field.height(self) -> Height {
+  Height.of(@millimeters()) else fail @wrong("must be from 1cm to 100m")
+}
+
+pub fn Field.position(self) -> Position {
+  Position.of(@millimeters()) else fail @wrong("must be from -1000m to 1000m")
+}
+
+pub fn Field.bore(self) -> Bore {
+  Bore.of(@measure([unit("mm", 1000), unit("cm", 10_000)]))
+    else fail @wrong("must be from 0.1mm to 100mm")
+}
+
+pub fn Field.tilt(self) -> Tilt {
+  Tilt.of(@measure([unit("deg", 1000)])) else fail @wrong("must be from -80deg to 80deg")
+}
+
+pub fn Field.delay(self) -> Delay {
+  Delay.of(@measure([unit("ms", 1), unit("s", 1000)])) else fail @wrong("must be from 0s to 60s")
+}
+
+// This rounds down, so that the pump is never credited with more than it has.
+pub fn Field.capacity(self) -> Capacity {
+  Capacity.of(@measure([unit("l/min", 1000), unit("l/h", 1000, per: 60)], :floor))
+    else fail @wrong("must be from 0.001l/min to 1000000l/min")
+}
+
+pub fn Field.level(self) -> Level {
+  Level.of(@measure([unit("%", 1)], :ceiling)) else fail @wrong("must be from 1% to 100%")
+}
+
+pub fn Field.priority(self) -> Priority {
+  number = @value.to_int() else fail @wrong("must be a whole number")
+  Priority.of(number) else fail @wrong("must be from -1000000 to 1000000")
+}
+
+pub fn Field.tempo(self) -> Tempo {
+  Tempo.of(@measure([unit("", 1000)])) else fail @wrong("must be from 1 to 1000")
+}
+
+// A time of up to a day in microseconds, so that a wave's steps can add up before they're rounded.
+pub type Micros = Int where 0 <= it <= 86_400_000_000
+
+// Reads a time such as `250ms`, `1.5s` or `2beats`.
+pub fn Field.duration(self, tempo: Tempo?) -> Micros {
+  var units: List<Unit> = [unit("s", 1_000_000), unit("ms", 1000)]
+  if @value.ends_with("beat") or @value.ends_with("beats") or tempo is not none {
+    units.extend([@beat_unit("beat", tempo), @beat_unit("beats", tempo)])
+  }
+
+  Micros.of(@measure(units)) else fail @wrong("must be from 0s to 24 hours")
+}
+
+// Reads a beat's number, such as `4.5`, as its time. The music starts on beat 1.
+pub fn Field.beat(self, tempo: Tempo?) -> Micros {
+  beat = @beat_unit("", tempo)
+  (number, _) = @number_and_unit([beat])
+  if number < 1 { fail @wrong("is before beat 1") }
+  Micros.of(@convert(number - 1, beat, :half_up)) else fail @wrong("is over 24 hours into the show")
+}
+
+type Number = Decimal(6)
+
+// One of these is `worth / per` of the program's own units.
+data Unit { suffix: Text, worth: Int, per: Int }
+
+fn unit(suffix: Str, worth: Int, per: Int = 1) -> Unit { Unit { suffix, worth, per } }
+
+fn Field.beat_unit(self, suffix: Str, tempo: Tempo?) -> Unit {
+  unit(suffix, 60_000_000_000, per: tempo else fail @wrong("needs a tempo line above it"))
+}
+
+fn Field.millimeters(self) -> Int { @measure([unit("m", 1000), unit("cm", 10), unit("mm", 1)]) }
+
+fn Field.measure(self, units: [Unit], rounding: Round = :half_up) -> Int {
+  (number, found) = @number_and_unit(units)
+  @convert(number, found, rounding)
+}
+
+const number_characters = ascii_set("+-.0123456789")
+
+fn Field.number_and_unit(self, units: [Unit]) -> (Number, Unit) {
+  end = @value.bytes.skip(0, number_characters)
+  number = Number.read(@value[..end])
+    else fail @wrong("needs a number, with at most 12 digits before the point and 6 after")
+  found = units.first_where(known => known.suffix == @value[end..]) else {
+    suffixes = units.map(known => known.suffix).join(" or ")
+    fail @wrong(if suffixes.is_empty() { "takes no unit" } else { "needs a unit: {suffixes}" })
+  }
+
+  (number, found)
+}
+
+fn Field.convert(self, number: Number, from: Unit, rounding: Round) -> Int {
+  number.units.mul_div(from.worth, from.per * 1_000_000, rounding) else fail @wrong("is too large")
+}

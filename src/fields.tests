@@ -1,0 +1,46 @@
+fn field(value: Str) -> Field { Field { key: "k", value } }
+
+test "each unit is converted" {
+  expect field(each("1.5m", "150cm", "1500mm")).height() == 1500
+  expect field("-0.25m").position() == -250
+  expect field(each("4.5mm", "0.45cm")).bore() == 4500
+  expect field("-12.5deg").tilt() == -12_500
+  expect field(each("80ms", "0.08s")).delay() == 80
+  expect field(each("60l/min", "3600l/h")).capacity() == 60_000
+}
+
+test "a pump's flow is rounded down, and a floor up" {
+  expect field("100l/h").capacity() == 1666
+  expect field("33.1%").level() == 34
+}
+
+test "beats follow the tempo, and beat 1 is the start" {
+  expect field(each("1.5beats", "1.5beat", "750ms", "0.75s")).duration(120_000) == 750_000
+  expect field("1").beat(90_000) == 0
+  expect field("3001").beat(90_000) == 2_000_000_000
+}
+
+test "a value that can't be used says why" {
+  expect field("2").height() fails Mistake { message: "k=2 needs a unit: m or cm or mm" }
+  expect field("0m").height() fails Mistake { message: "k=0m must be from 1cm to 100m" }
+  expect field("-1s").duration(none) fails Mistake { message: "k=-1s must be from 0s to 24 hours" }
+  expect field("2beats").duration(none) fails Mistake {
+    message: "k=2beats needs a tempo line above it",
+  }
+
+  expect field("0.5").beat(1000) fails Mistake { message: "k=0.5 is before beat 1" }
+  expect field("2s").beat(1000) fails Mistake { message: "k=2s takes no unit" }
+  expect field("999999999999").beat(1000) fails Mistake { message: "k=999999999999 is too large" }
+  expect field("a,,b").items() fails Mistake { message: "k=a,,b has an empty item" }
+  expect field(each("", "m", "1.2.3m", "nanm", "1e3m", "99999999999999999999m"))
+    .height() fails Mistake { .. }
+}
+
+test "a field that's missing, repeated or left over is a mistake" {
+  expect Fields(["a=1", "a=2"]) fails Mistake { message: "a= is given twice" }
+  expect Fields(["a"]) fails Mistake { message: "expected key=value, but found a" }
+  var fields = Fields(["a=1", "hieght=2m"])
+  expect fields.required("a").value == "1"
+  expect fields.required("height") fails Mistake { message: "height= is missing" }
+  expect fields.finish() fails Mistake { message: "hieght=2m doesn't belong on this line" }
+}
