@@ -86,14 +86,13 @@ pub fn Field.tempo(self) -> Tempo {
 // A time of up to a day in microseconds, so that a wave's steps can add up before they're rounded.
 pub type Micros = Int where 0 <= it <= 86_400_000_000
 
-// Reads a time such as `250ms`, `1.5s` or `2beats`.
-pub fn Field.duration(self, tempo: Tempo?) -> Micros {
-  var units: List<Unit> = [unit("s", 1_000_000), unit("ms", 1000)]
-  if @value.ends_with("beat") or @value.ends_with("beats") or tempo is not none {
-    units.extend([@beat_unit("beat", tempo), @beat_unit("beats", tempo)])
-  }
+// Reads a time such as `250ms` or `1.5s`.
+pub fn Field.time(self) -> Micros { @micros([unit("s", 1_000_000), unit("ms", 1000)]) }
 
-  Micros.of(@measure(units)) else fail @wrong("must be from 0s to 24 hours")
+// Reads a time, or a number of beats such as `2beats`.
+pub fn Field.duration(self, tempo: Tempo?) -> Micros {
+  if not @value.contains("beat") { return @time() }
+  @micros([@beat_unit("beat", tempo), @beat_unit("beats", tempo)])
 }
 
 // Reads a beat's number, such as `4.5`, as its time. The music starts on beat 1.
@@ -116,6 +115,10 @@ fn Field.beat_unit(self, suffix: Str, tempo: Tempo?) -> Unit {
 }
 
 fn Field.millimeters(self) -> Int { @measure([unit("m", 1000), unit("cm", 10), unit("mm", 1)]) }
+
+fn Field.micros(self, units: [Unit]) -> Micros {
+  Micros.of(@measure(units)) else fail @wrong("must be from 0s to 24 hours")
+}
 
 fn Field.measure(self, units: [Unit], rounding: Round = :half_up) -> Int {
   (number, found) = @number_and_unit(units)

@@ -55,3 +55,6 @@ pub data Cue {
   floor: Level = 50,       // the lowest level at which it's still worth playing
   jets: List<Jet>,
 }
+
+// Each nozzle's `valve` is its position in `nozzles`.
+pub data Show { pump: Pump, tempo: Tempo?, nozzles: List<Nozzle>, cues: List<Cue> }

@@ -1,0 +1,122 @@
+// Reads a show file. README.md describes the format.
+import unicode
+import ./fields { Field, Fields, Micros, mistake }
+import ./show { Cue, Height, Jet, Nozzle, Pump, Show, Tempo, Time, aim_for }
+
+const default_hold = 500_000  // microseconds
+
+// `line` is none if the trouble is with the file as a whole.
+pub data InvalidShow { line: Size?, message: Text }
+
+pub fn parse(text: Str) -> Show {
+  var draft = Draft {}
+  for index, line in text.trim_prefix("\u{feff}").lines() {
+    draft.add_line(line, index + 1) catch e {
+      fail InvalidShow { line: index + 1, message: e.message }
+    }
+  }
+
+  pump = draft.pump else fail InvalidShow { line: none, message: "the show has no pump line" }
+  Show { pump, tempo: draft.tempo, nozzles: draft.nozzles.values(), cues: draft.cues }
+}
+
+// All that the lines so far have said.
+type Draft {
+  pump: Pump? = none,
+  tempo: Tempo? = none,
+  nozzles: Map<Text, Nozzle> = Map(),
+  cues: List<Cue> = [],
+}
+
+fn Draft.add_line(edit self, line: Str, number: Size) {
+  words = line.cut('#').0.words().list()
+  match words[..] {
+    [] => {}
+    ["tempo", value] => {
+      if @tempo is not none { fail mistake("the tempo is already set") }
+      @tempo = Field { key: "tempo", value }.tempo()
+    }
+    ["tempo", ..] => fail mistake("expected one number of beats a minute, as in: tempo 96")
+    ["pump", ..] => @set_pump(Fields(words[1..]))
+    ["nozzle", ..] => @add_nozzle(name_in(words), Fields(words[2..]))
+    ["jet", ..] => @add_cues(name_in(words), number, Fields(words[2..]))
+    else => fail mistake("expected tempo, pump, nozzle or jet, but found {words[0]}")
+  }
+}
+
+// A name never needs quoting in the valve list, and can't pass for a spreadsheet's formula.
+fn name_in(words: [Str]) -> Text {
+  name = words.get(1) else ""
+  if name.is_empty() or name.has('=') { fail mistake("expected a name after {words[0]}") }
+  is_plain = name.char_list().all(c => unicode.is_letter(c) or c is '0'..='9' | '_' | '-')
+  if not is_plain or name.starts_with("-") {
+    fail mistake("{name} isn't a name: use letters, digits, _ and -, and don't start with -")
+  }
+
+  name
+}
+
+fn Draft.set_pump(edit self, take fields: Fields) {
+  if @pump is not none { fail mistake("the show already has a pump") }
+  @pump = Pump { flow: fields.required("flow").capacity(), head: fields.required("head").height() }
+  fields.finish()
+}
+
+fn Draft.add_nozzle(edit self, name: Str, take fields: Fields) {
+  if @nozzles.has(name) { fail mistake("there's already a nozzle named {name}") }
+  x = fields.required("x").position()
+  bore = fields.required("bore").bore()
+  tilt = fields.optional("tilt")?.tilt() else 0
+  open_delay = fields.optional("open")?.delay() else 0
+  close_delay = fields.optional("close")?.delay() else open_delay
+  fields.finish()
+
+  valve = @nozzles.size
+  @nozzles[name] = Nozzle { name, valve, x, aim: aim_for(tilt), bore, open_delay, close_delay }
+}
+
+// A line that lists several moments makes a cue for each, and each one competes by itself.
+fn Draft.add_cues(edit self, name: Str, line: Size, take fields: Fields) {
+  nozzles = fields.required("nozzles").items().map(item => @nozzle(item))
+  moments = @moments(edit fields)
+  hold = fields.optional("hold")?.duration(@tempo) else default_hold
+  height = fields.required("height").height()
+  var cue = Cue { name, line, jets: [] }
+  if fields.optional("priority") is some(field) { cue.priority = field.priority() }
+  if fields.optional("floor") is some(field) { cue.floor = field.level() }
+  fields.finish()
+
+  if Set.of(nozzles.map(nozzle => nozzle.valve)).size < nozzles.size {
+    fail mistake("a nozzle can't throw two jets at once")
+  }
+
+  for moment in moments {
+    @cues.push(Cue { ..cue, jets: nozzles.map(nozzle => jet(nozzle, moment, height, hold)) })
+  }
+}
+
+fn Draft.nozzle(self, field: Field) -> Nozzle {
+  @nozzles.get(field.value) else fail mistake("no nozzle named {field.value} is listed above")
+}
+
+fn Draft.moments(self, edit fields: Fields) -> List<Micros> {
+  match (fields.optional("beat"), fields.optional("at")) {
+    (some(beats), none) => beats.items().map(item => item.beat(@tempo))
+    (none, some(times)) => times.items().map(item => item.time())
+    else => fail mistake("give either beat= or at=")
+  }
+}
+
+fn jet(nozzle: Nozzle, peak_micros: Int, height: Height, hold_micros: Micros) -> Jet {
+  peak_at = Time.of(nearest_ms(peak_micros)) else fail mistake("the cue runs past 24 hours")
+  hold = nearest_ms(hold_micros)
+  if hold <= nozzle.close_delay {
+    fail mistake(
+      "a hold of {hold}ms is too short, since {nozzle.name} takes {nozzle.close_delay}ms to close"
+    )
+  }
+
+  Jet { nozzle, peak_at, height, hold }
+}
+
+fn nearest_ms(micros: Int) -> Int { (micros + 500) / 1000 }

@@ -1,0 +1,71 @@
+const garden = """
+  tempo 120
+  pump flow=40l/min head=3m  # from the label
+  nozzle a x=-1m bore=5mm open=80ms close=120ms
+  nozzle b x=1m bore=4mm open=60ms
+
+  """
+
+fn cues(lines: Str) -> List<Cue> { parse(garden + lines).cues }
+
+fn peaks(cue: Cue) -> List<(Text, Int, Int)> {
+  cue.jets.map(jet => (jet.nozzle.name, Int(jet.peak_at), Int(jet.height)))
+}
+
+// Returns the message for a line that's added to the garden, as its fifth.
+fn refusal(line: Str) -> Text {
+  _ = parse(garden + line) catch e {
+    expect e.line == 5
+    return e.message
+  }
+
+  "accepted"
+}
+
+test "the pump and the nozzles are read, and a valve closes as fast as it opens by default" {
+  show = parse(garden)
+  expect show.pump == Pump { flow: 40_000, head: 3000 }
+  expect show.nozzles == [
+    Nozzle { name: "a", valve: 0, x: -1000, bore: 5000, open_delay: 80, close_delay: 120 },
+    Nozzle { name: "b", valve: 1, x: 1000, bore: 4000, open_delay: 60, close_delay: 60 },
+  ]
+}
+
+test "a file from Windows reads the same" {
+  expect parse("\u{feff}" + garden.replace("\n", "\r\n")) == parse(garden)
+}
+
+test "a jet cue throws all of its nozzles together" {
+  cue = cues("jet été nozzles=b,a beat=3 height=2m hold=2beats priority=4 floor=80%")[0]
+  expect peaks(cue) == [("b", 1000, 2000), ("a", 1000, 2000)]
+  expect (cue.name, cue.line, cue.priority, cue.floor, cue.jets[0].hold) == ("été", 5, 4, 80, 1000)
+}
+
+test "each moment on a line is a cue of its own" {
+  expect cues("jet j nozzles=a {each("beat=1,2.5", "at=0s,750ms")} height=1m")
+      .map(cue => peaks(cue))
+    == [[("a", 0, 1000)], [("a", 750, 1000)]]
+}
+
+test "a show needs a pump" {
+  expect parse("") fails InvalidShow { line: none, message: "the show has no pump line" }
+}
+
+test refusal {
+  "tempo 90"                                    => "the tempo is already set"
+  "tempo"                                       => "expected one number of beats a minute, as in: tempo 96"
+  "pump flow=1l/min head=1m"                    => "the show already has a pump"
+  "nozzle"                                      => "expected a name after nozzle"
+  "nozzle x=0m bore=5mm"                        => "expected a name after nozzle"
+  "nozzle a x=0m bore=5mm"                      => "there's already a nozzle named a"
+  "nozzle c,d"                                  => "c,d isn't a name: use letters, digits, _ and -, and don't start with -"
+  "nozzle c x=0m bore=5mm tilt=90deg"           => "tilt=90deg must be from -80deg to 80deg"
+  "geyser g"                                    => "expected tempo, pump, nozzle or jet, but found geyser"
+  "jet j nozzles=c beat=1 height=1m"            => "no nozzle named c is listed above"
+  "jet j nozzles=a,a beat=1 height=1m"          => "a nozzle can't throw two jets at once"
+  "jet j nozzles=a height=1m"                   => "give either beat= or at="
+  "jet j nozzles=a beat=1 at=1s height=1m"      => "give either beat= or at="
+  "jet j nozzles=a at=2beats height=1m"         => "at=2beats needs a unit: s or ms"
+  "jet j nozzles=a beat=1 height=1m hue=red"    => "hue=red doesn't belong on this line"
+  "jet j nozzles=a beat=1 height=1m hold=120ms" => "a hold of 120ms is too short, since a takes 120ms to close"
+}
