@@ -1,7 +1,8 @@
 // Reads a show file. README.md describes the format.
 import unicode
 import ./fields { Field, Fields, Micros, mistake }
-import ./show { Cue, Height, Jet, Nozzle, Pump, Show, Tempo, Time, aim_for }
+import ./figure { Figure, Part }
+import ./show { Cue, Jet, Nozzle, Pump, Show, Tempo, Time, aim_for }
 
 const default_hold = 500_000  // microseconds
 
@@ -19,6 +20,8 @@ pub fn parse(text: Str) -> Show {
   pump = draft.pump else fail InvalidShow { line: none, message: "the show has no pump line" }
   Show { pump, tempo: draft.tempo, nozzles: draft.nozzles.values(), cues: draft.cues }
 }
+
+type CueKind = jet | wave | meet
 
 // All that the lines so far have said.
 type Draft {
@@ -39,8 +42,11 @@ fn Draft.add_line(edit self, line: Str, number: Size) {
     ["tempo", ..] => fail mistake("expected one number of beats a minute, as in: tempo 96")
     ["pump", ..] => @set_pump(Fields(words[1..]))
     ["nozzle", ..] => @add_nozzle(name_in(words), Fields(words[2..]))
-    ["jet", ..] => @add_cues(name_in(words), number, Fields(words[2..]))
-    else => fail mistake("expected tempo, pump, nozzle or jet, but found {words[0]}")
+    else => {
+      kind = CueKind.from_name(words[0])
+        else fail mistake("expected tempo, pump, nozzle, jet, wave or meet, but found {words[0]}")
+      @add_cues(kind, name_in(words), number, Fields(words[2..]))
+    }
   }
 }
 
@@ -76,22 +82,40 @@ fn Draft.add_nozzle(edit self, name: Str, take fields: Fields) {
 }
 
 // A line that lists several moments makes a cue for each, and each one competes by itself.
-fn Draft.add_cues(edit self, name: Str, line: Size, take fields: Fields) {
+fn Draft.add_cues(edit self, kind: CueKind, name: Str, line: Size, take fields: Fields) {
   nozzles = fields.required("nozzles").items().map(item => @nozzle(item))
   moments = @moments(edit fields)
   hold = fields.optional("hold")?.duration(@tempo) else default_hold
-  height = fields.required("height").height()
+  figure = @figure(kind, edit fields)
   var cue = Cue { name, line, jets: [] }
   if fields.optional("priority") is some(field) { cue.priority = field.priority() }
-  if fields.optional("floor") is some(field) { cue.floor = field.level() }
-  fields.finish()
-
-  if Set.of(nozzles.map(nozzle => nozzle.valve)).size < nozzles.size {
-    fail mistake("a nozzle can't throw two jets at once")
+  if figure is :meet {
+    cue.floor = 100  // Lower arcs would peak apart.
+  } else if fields.optional("floor") is some(field) {
+    cue.floor = field.level()
   }
 
+  fields.finish()
+
+  parts = figure.parts(nozzles)
   for moment in moments {
-    @cues.push(Cue { ..cue, jets: nozzles.map(nozzle => jet(nozzle, moment, height, hold)) })
+    @cues.push(Cue { ..cue, jets: parts.map(part => jet(part, moment, hold)) })
+  }
+}
+
+fn Draft.figure(self, kind: CueKind, edit fields: Fields) -> Figure {
+  match kind {
+    :jet => :jet(fields.required("height").height())
+    :wave => {
+      heights = fields.required("height")
+      (first, last) = heights.value.cut_text("..")
+      :wave(
+        fields.required("step").duration(@tempo),
+        Field { ..heights, value: first }.height(),
+        Field { ..heights, value: last else first }.height(),
+      )
+    }
+    :meet => :meet
   }
 }
 
@@ -107,8 +131,9 @@ fn Draft.moments(self, edit fields: Fields) -> List<Micros> {
   }
 }
 
-fn jet(nozzle: Nozzle, peak_micros: Int, height: Height, hold_micros: Micros) -> Jet {
-  peak_at = Time.of(nearest_ms(peak_micros)) else fail mistake("the cue runs past 24 hours")
+fn jet(part: Part, moment: Micros, hold_micros: Micros) -> Jet {
+  nozzle = part.nozzle
+  peak_at = Time.of(nearest_ms(moment + part.after)) else fail mistake("the cue runs past 24 hours")
   hold = nearest_ms(hold_micros)
   if hold <= nozzle.close_delay {
     fail mistake(
@@ -116,7 +141,7 @@ fn jet(nozzle: Nozzle, peak_micros: Int, height: Height, hold_micros: Micros) ->
     )
   }
 
-  Jet { nozzle, peak_at, height, hold }
+  Jet { nozzle, peak_at, height: part.height, hold }
 }
 
 fn nearest_ms(micros: Int) -> Int { (micros + 500) / 1000 }

@@ -47,6 +47,18 @@ test "each moment on a line is a cue of its own" {
     == [[("a", 0, 1000)], [("a", 750, 1000)]]
 }
 
+test "a wave's steps add up without drifting off the beat" {
+  text = garden.replace("120\n", "90\n") + "wave w nozzles=a,b,a,b beat=1 step=1beat height=1m..4m"
+  expect peaks(parse(text).cues[0])
+    == [("a", 0, 1000), ("b", 667, 2000), ("a", 1333, 3000), ("b", 2000, 4000)]
+}
+
+test "a meet finds its own height, and is never lowered" {
+  cue = cues("nozzle c x=-3m bore=5mm tilt=45deg\nmeet m nozzles=c,b beat=2")[0]
+  expect peaks(cue) == [("c", 500, 2000), ("b", 500, 2000)]
+  expect cue.floor == 100
+}
+
 test "a show needs a pump" {
   expect parse("") fails InvalidShow { line: none, message: "the show has no pump line" }
 }
@@ -60,7 +72,7 @@ test refusal {
   "nozzle a x=0m bore=5mm"                      => "there's already a nozzle named a"
   "nozzle c,d"                                  => "c,d isn't a name: use letters, digits, _ and -, and don't start with -"
   "nozzle c x=0m bore=5mm tilt=90deg"           => "tilt=90deg must be from -80deg to 80deg"
-  "geyser g"                                    => "expected tempo, pump, nozzle or jet, but found geyser"
+  "geyser g"                                    => "expected tempo, pump, nozzle, jet, wave or meet, but found geyser"
   "jet j nozzles=c beat=1 height=1m"            => "no nozzle named c is listed above"
   "jet j nozzles=a,a beat=1 height=1m"          => "a nozzle can't throw two jets at once"
   "jet j nozzles=a height=1m"                   => "give either beat= or at="
@@ -68,4 +80,9 @@ test refusal {
   "jet j nozzles=a at=2beats height=1m"         => "at=2beats needs a unit: s or ms"
   "jet j nozzles=a beat=1 height=1m hue=red"    => "hue=red doesn't belong on this line"
   "jet j nozzles=a beat=1 height=1m hold=120ms" => "a hold of 120ms is too short, since a takes 120ms to close"
+  "wave w nozzles=a beat=1 step=1s height=1m"   => "a wave needs at least two nozzles"
+  "wave w nozzles=a,b beat=2 step=86400s height=1m" => "the cue runs past 24 hours"
+  "meet m nozzles=a beat=1"                     => "a meet needs exactly two nozzles"
+  "meet m nozzles=a,b beat=1"                   => "a and b don't lean toward each other, so their arcs can't meet"
+  "meet m nozzles=a,b beat=1 floor=50%"         => "floor=50% doesn't belong on this line"
 }

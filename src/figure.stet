@@ -1,0 +1,52 @@
+// The shapes that a cue can make, and what each asks of its nozzles.
+import ./fields { Micros, mistake }
+import ./show { Height, Nozzle }
+
+pub type Figure =
+  | jet(Height)                                      // The nozzles all peak together.
+  | wave(step: Micros, first: Height, last: Height)  // They peak one after another.
+  | meet                                             // Two arcs peak at the same point.
+
+// One nozzle's part in a figure. It peaks this many microseconds after the cue's moment.
+pub data Part { nozzle: Nozzle, after: Int, height: Height }
+
+pub fn Figure.parts(self, nozzles: [Nozzle]) -> List<Part> {
+  match self {
+    :jet(height) => together(nozzles, height)
+    :wave(step, first, last) => {
+      if nozzles.size < 2 { fail mistake("a wave needs at least two nozzles") }
+      List.filled_by(nozzles.size, i => Part {
+        nozzle: nozzles[i],
+        after: step * i,
+        height: first + (last - first) * i / (nozzles.size - 1),
+      })
+    }
+    :meet => {
+      [a, b] = nozzles else fail mistake("a meet needs exactly two nozzles")
+      together(nozzles, meeting_height(a, b))
+    }
+  }
+}
+
+fn together(nozzles: [Nozzle], height: Height) -> List<Part> {
+  if Set.of(nozzles.map(nozzle => nozzle.valve)).size < nozzles.size {
+    fail mistake("a nozzle can't throw two jets at once")
+  }
+
+  nozzles.map(nozzle => Part { nozzle, after: 0, height })
+}
+
+// An arc of height h peaks 2h·tan(tilt) to the side of its nozzle. So the tilts and the gap leave
+// only one height at which both peak at the same point.
+fn meeting_height(a: Nozzle, b: Nozzle) -> Height {
+  gap = b.x - a.x
+  closing = a.aim.right * b.aim.up - b.aim.right * a.aim.up
+  if gap.sign() * closing.sign() <= 0 {
+    fail mistake("{a.name} and {b.name} don't lean toward each other, so their arcs can't meet")
+  }
+
+  height = gap.mul_div(a.aim.up * b.aim.up, 2 * closing, :half_up) else panic("it's at most 10^18")
+  Height.of(height) else fail mistake(
+    "{a.name} and {b.name} would meet at {height}mm, and a height must be from 1cm to 100m"
+  )
+}

@@ -1,0 +1,43 @@
+import ./fields { Mistake }
+import ./launch { Shot, launch }
+import ./show { Jet, Position, aim_for }
+
+fn leaning(valve: Size, x: Position, degrees: Int) -> Nozzle {
+  Nozzle { name: "n{valve}", valve, x, aim: aim_for(degrees * 1000), bore: 5000 }
+}
+
+test "a wave steps evenly in time and in height, up or down" {
+  nozzles = [leaning(0, 0, 0), leaning(1, 500, 0), leaning(0, 0, 0)]
+  expect Figure.wave(250, 1000, 2000).parts(nozzles).map(part => (part.after, Int(part.height)))
+    == [(0, 1000), (250, 1500), (500, 2000)]
+  expect Figure.wave(0, 2000, 10).parts(nozzles).map(part => Int(part.height)) == [2000, 1005, 10]
+}
+
+test "arcs at 45 degrees meet at a quarter of their gap, in either order" {
+  expect meeting_height(leaning(0, -2000, 45), leaning(1, 2000, -45)) == 1000
+  expect meeting_height(leaning(1, 2000, -45), leaning(0, -2000, 45)) == 1000
+}
+
+test "arcs that part, run side by side or share a spot can't meet" {
+  (x, degrees) = each((1000, 30), (1000, 20), (0, -20))
+  expect meeting_height(leaning(0, 0, 20), leaning(1, x, degrees)) fails Mistake { .. }
+}
+
+// Flies the first drop until the beat, and returns where it is, in millimeters.
+fn place_on_beat(nozzle: Nozzle, shot: Shot, degrees: Int) -> (F64, F64) {
+  seconds = F64(0 - shot.open_at) / 1000.0
+  angle = F64(degrees).to_radians()
+  path = F64(shot.speed) * seconds
+  (F64(nozzle.x) + path * angle.sin(), path * angle.cos() - 4905.0 * seconds * seconds)
+}
+
+test "the first drops of two arcs are within a centimeter of each other on the beat" {
+  tilts = [each(5, 20, 33, 60), each(0, -10, -47)]
+  nozzles = [leaning(0, -1300, tilts[0]), leaning(1, 2100, tilts[1])]
+  places = Figure.meet.parts(nozzles).map(part => {
+    shot = launch(Jet { nozzle: part.nozzle, peak_at: 0, height: part.height, hold: 100 }, 100)
+    place_on_beat(part.nozzle, shot, tilts[part.nozzle.valve])
+  })
+
+  expect (places[0].0 - places[1].0).hypot(places[0].1 - places[1].1) < 10.0
+}
