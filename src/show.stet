@@ -52,9 +52,16 @@ pub data Cue {
   name: Text,
   line: Size = 1,          // where it's written in the show file
   priority: Priority = 0,  // A higher one is more important.
-  floor: Level = 50,       // the lowest level at which it's still worth playing
+  floor: Level = 100,      // the lowest level at which it's still worth playing
   jets: List<Jet>,
-}
+} where jets.size > 0
+
+pub fn Cue.first_peak(self) -> Time { @jets[0].peak_at }
 
 // Each nozzle's `valve` is its position in `nozzles`.
 pub data Show { pump: Pump, tempo: Tempo?, nozzles: List<Nozzle>, cues: List<Cue> }
+
+// Writes milliseconds as seconds, millimeters as meters, or milliliters as liters.
+pub fn thousandths(count: Int) -> Text { Thousandths.units(count).text() }
+
+type Thousandths = Decimal(3)

@@ -4,6 +4,7 @@ import ./fields { Field, Fields, Micros, mistake }
 import ./figure { Figure, Part }
 import ./show { Cue, Jet, Nozzle, Pump, Show, Tempo, Time, aim_for }
 
+const default_floor = 50
 const default_hold = 500_000  // microseconds
 
 // `line` is none if the trouble is with the file as a whole.
@@ -87,19 +88,16 @@ fn Draft.add_cues(edit self, kind: CueKind, name: Str, line: Size, take fields: 
   moments = @moments(edit fields)
   hold = fields.optional("hold")?.duration(@tempo) else default_hold
   figure = @figure(kind, edit fields)
-  var cue = Cue { name, line, jets: [] }
-  if fields.optional("priority") is some(field) { cue.priority = field.priority() }
-  if figure is :meet {
-    cue.floor = 100  // Lower arcs would peak apart.
-  } else if fields.optional("floor") is some(field) {
-    cue.floor = field.level()
-  }
+  priority = fields.optional("priority")?.priority() else 0
 
+  // Lower arcs would peak apart, so a meet plays in full or not at all.
+  floor = if figure is :meet { 100 } else { fields.optional("floor")?.level() else default_floor }
   fields.finish()
 
   parts = figure.parts(nozzles)
   for moment in moments {
-    @cues.push(Cue { ..cue, jets: parts.map(part => jet(part, moment, hold)) })
+    jets = parts.map(part => jet(part, moment, hold))
+    @cues.push(Cue { name, line, priority, floor, jets })
   }
 }
 

@@ -1,0 +1,44 @@
+import ./plan { plan }
+import ./show_file
+
+// At 4.905 m, a nozzle takes 11.558 l/min, and leaves a second before its peak.
+const garden = """
+  pump flow=17.337l/min head=5m
+  nozzle a x=0m bore=5mm
+  nozzle b x=1m bore=5mm
+  jet star nozzles=a at=5s height=4.905m hold=2s priority=1
+
+  """
+
+fn report_on(text: Str) -> Text {
+  show = show_file.parse(text)
+  report(show, plan(show.pump, show.cues))
+}
+
+fn setback_of(cue: Str) -> Text { report_on(garden + cue).lines()[1] }
+
+test "a report counts the cues, lists the setbacks by time, and sums up" {
+  late = "jet late nozzles=a at=6s height=4.905m floor=100% priority=1\n"
+  expect report_on(garden + late + "jet extra nozzles=b at=5s height=4.905m floor=10%") == """
+    3 cues: 1 in full, 1 lowered, 1 dropped
+    lowered extra (line 6, at 5.000 s) to 25%: any higher, it would overload the pump at 4.490 s, beside star
+    dropped late (line 5, at 6.000 s): nozzle a would be busy with star at 5.000 s
+    valves: 2 openings, from 4.000 s to 6.000 s
+    pump: busiest at 4.500 s, with 17.337 of 17.337 l/min
+
+    """
+}
+
+test "a cue that's in nobody's way but its own is told so" {
+  expect setback_of("jet x nozzles=b at=20s height=10m")
+    == "lowered x (line 5, at 20.000 s) to 50%: any higher, nozzle b would need more than the pump's head"
+  expect setback_of("jet x nozzles=a,b at=20s height=4.905m floor=81%")
+    == "dropped x (line 5, at 20.000 s): even at 81%, it would overload the pump at 19.100 s, by itself"
+  expect setback_of("wave x nozzles=b,b at=20s step=0.1s height=4.905m floor=100%")
+    == "dropped x (line 5, at 20.000 s): nozzle b would be busy with another of its own jets at 19.100 s"
+}
+
+test "an empty show has a report too" {
+  expect report_on("pump flow=1l/min head=1m")
+    == "0 cues: 0 in full, 0 lowered, 0 dropped\nvalves: none opens\n"
+}
