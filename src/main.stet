@@ -2,18 +2,29 @@
 import cli
 import io
 import system
-import ./plan { plan }
+import ./clash { is_safe }
+import ./plan { Burst, bursts_of, plan }
 import ./report { report }
+import ./show { Show }
 import ./show_file
+import ./valves { valve_list }
 
-// Times a fountain's valves so that its water peaks on the beat, and reports the cues that gave
-// way.
-data Options { show: cli.File }
+// Times a fountain's valves so that its water peaks on the beat, and reports any cue that gave way.
+data Options {
+  show: cli.File,  // the file that lists the pump, the nozzles and the cues
+  out: cli.File?,  // save valves.csv in this folder
+}
 
-Options is cli.Cli { show as "SHOW" }
+Options is cli.Cli { show as "SHOW", out as "-o --out FOLDER" }
 
 // The ways that a run can fail. Each one holds the message for the user.
 type Failure = invalid_show(Text) | read_failed(Text) | write_failed(Text)
+
+type WouldOverwriteShow {}
+
+WouldOverwriteShow is Shown {
+  fn text(self) -> LogLine { "saving there would overwrite the show file" }
+}
 
 fn run(options: Options) {
   text = io.read_text(options.show.path()) catch e { fail Failure.read_failed("{e}") }
@@ -23,9 +34,25 @@ fn run(options: Options) {
   }
 
   outcomes = plan(show.pump, show.cues)
+  if options.out is some(folder) {
+    save(folder.path(), options.show.path(), show, bursts_of(outcomes)) catch e {
+      fail Failure.write_failed("{e}")
+    }
+  }
+
   io.with_stdout(print => print(report(show, outcomes))) catch e {
     fail Failure.write_failed("the report is incomplete: {e}")
   }
+}
+
+fn save(folder: Path, source: Path, show: Show, bursts: [Burst]) {
+  proved require is_safe(show.pump, bursts.map(burst => burst.shot))
+
+  valves: Path = "{folder}/valves.csv"
+  io.make_folders(folder)
+  if io.is_same_file(source, valves) { fail WouldOverwriteShow {} }
+
+  io.save(valves, valve_list(bursts))
 }
 
 // Prints the message on standard error, with any control characters escaped, and returns the code.

@@ -1,5 +1,5 @@
 // These tests run the real main on a simulated machine.
-import server/scenarios { CommandResult, run_command, write_file }
+import server/scenarios { CommandResult, read_file, run_command, write_file }
 
 const duet = """
   tempo 60
@@ -37,4 +37,35 @@ test "a mistake in a show exits with 1, and a show that can't be read with 2" wi
       == CommandResult { exit_code: 2, stderr: "fountain: \"x\": no such file or folder\n" }
     expect run_command("--help").stdout.contains("usage")
   })
+}
+
+test "the valve list is saved in the folder that's named" with scenarios {
+  with_tool(() => {
+    expect run_command("duet --out new/folder") == CommandResult { stdout: duet_report }
+    expect read_file("new/folder/valves.csv") == """
+      time_s,nozzle,action,speed_m_per_s,flow_l_per_min,cue,peak_s
+      -1.080,a,open,9.810,11.558,star,0.000
+      -0.500,b,open,4.905,5.779,extra,0.000
+      0.000,b,close,0.000,0.000,extra,0.000
+      0.880,a,close,0.000,0.000,star,0.000
+
+      """
+  })
+}
+
+test "the show file is never overwritten" with scenarios {
+  with_tool(() => {
+    name = "valves.csv"
+    write_file(name, duet)
+    expect run_command("{name} --out .") == CommandResult {
+      exit_code: 3,
+      stderr: "fountain: saving there would overwrite the show file\n",
+    }
+
+    expect read_file(name) == duet
+  })
+}
+
+test "a folder that can't be made exits with 3" with scenarios {
+  with_tool(() => { expect run_command("duet --out duet").exit_code == 3 })
 }

@@ -2,7 +2,7 @@
 // highest level that fits beside those ahead of it, and is never changed afterward.
 import ./clash { Clash, find_clash, is_safe }
 import ./launch { Shot, launch }
-import ./show { Cue, Level, Pump }
+import ./show { Cue, Jet, Level, Pump }
 
 // A clash is what went wrong at the last level that was tried and refused.
 pub type Verdict = full | lowered(Level, Clash) | dropped(Clash)
@@ -83,4 +83,26 @@ fn launch_all(cue: Cue, level: Level) -> List<Shot> {
   claim result == shots_at(cue, level)
 
   cue.jets.map(jet => launch(jet, level))
+}
+
+// A shot that plays, with the cue and the jet that it came from.
+pub data Burst { cue: Text, jet: Jet, shot: Shot }
+
+// Lists all that plays. The valve list and the picture are both made from this.
+pub fn bursts_of(outcomes: [Outcome]) -> List<Burst> {
+  claim result.map(burst => burst.shot) == played(outcomes)
+
+  var bursts = List<Burst>()
+  for done, outcome in outcomes {
+    invariant bursts.map(burst => burst.shot) == played(outcomes[..done])
+
+    cue = outcome.cue
+    for i, shot in outcome.shots {
+      invariant bursts.map(burst => burst.shot) == played(outcomes[..done]) + outcome.shots[..i]
+
+      bursts.push(Burst { cue: cue.name, jet: cue.jets[i], shot })
+    }
+  }
+
+  bursts
 }

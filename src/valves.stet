@@ -1,6 +1,8 @@
 // Turns shots into the timed list of orders that a valve controller follows.
 import ./clash { take_turns }
 import ./launch { Shot }
+import ./plan { Burst }
+import ./show { thousandths }
 
 pub type Action = close | open
 
@@ -55,4 +57,21 @@ pub fn orders_for(shots: [Shot]) -> List<Order> {
 
   orders.sort_by(order => (order.at, Int(order.action)))
   orders
+}
+
+// Writes the orders as CSV. Names are plain words, so nothing needs quoting.
+pub fn valve_list(bursts: [Burst]) -> Text {
+  proved require take_turns(bursts.map(burst => burst.shot))
+
+  var csv = "time_s,nozzle,action,speed_m_per_s,flow_l_per_min,cue,peak_s\n"
+  for order in orders_for(bursts.map(burst => burst.shot)) {
+    burst = bursts[order.shot]
+    (speed, flow) = if order.action is :open { (burst.shot.speed, burst.shot.flow) } else { (0, 0) }
+    csv.add("{thousandths(order.at)},{burst.jet.nozzle.name},{order.action.name},")
+    csv.add(
+      "{thousandths(speed)},{thousandths(flow)},{burst.cue},{thousandths(burst.jet.peak_at)}\n"
+    )
+  }
+
+  csv
 }
