@@ -3,6 +3,7 @@ import cli
 import io
 import system
 import ./clash { is_safe }
+import ./picture
 import ./plan { Burst, bursts_of, plan }
 import ./report { report }
 import ./show { Show }
@@ -12,7 +13,7 @@ import ./valves { valve_list }
 // Times a fountain's valves so that its water peaks on the beat, and reports any cue that gave way.
 data Options {
   show: cli.File,  // the file that lists the pump, the nozzles and the cues
-  out: cli.File?,  // save valves.csv in this folder
+  out: cli.File?,  // save valves.csv and show.svg in this folder
 }
 
 Options is cli.Cli { show as "SHOW", out as "-o --out FOLDER" }
@@ -49,10 +50,14 @@ fn save(folder: Path, source: Path, show: Show, bursts: [Burst]) {
   proved require is_safe(show.pump, bursts.map(burst => burst.shot))
 
   valves: Path = "{folder}/valves.csv"
+  animation: Path = "{folder}/show.svg"
   io.make_folders(folder)
-  if io.is_same_file(source, valves) { fail WouldOverwriteShow {} }
+  if io.is_same_file(source, valves) or io.is_same_file(source, animation) {
+    fail WouldOverwriteShow {}
+  }
 
   io.save(valves, valve_list(bursts))
+  io.save(animation, picture.draw(show, bursts))
 }
 
 // Prints the message on standard error, with any control characters escaped, and returns the code.

@@ -55,7 +55,7 @@ test "the valve list is saved in the folder that's named" with scenarios {
 
 test "the show file is never overwritten" with scenarios {
   with_tool(() => {
-    name = "valves.csv"
+    name = each("valves.csv", "show.svg")
     write_file(name, duet)
     expect run_command("{name} --out .") == CommandResult {
       exit_code: 3,
@@ -68,4 +68,16 @@ test "the show file is never overwritten" with scenarios {
 
 test "a folder that can't be made exits with 3" with scenarios {
   with_tool(() => { expect run_command("duet --out duet").exit_code == 3 })
+}
+
+test "the animation is saved, and starts each jet when its water leaves" with scenarios {
+  with_tool(() => {
+    expect run_command("duet -o out").exit_code == 0
+    svg = read_file("out/show.svg") else ""
+    expect svg.starts_with("<svg xmlns=") and svg.ends_with("</svg>\n")
+
+    // The animation starts at -1.58 s, so both of these first drops peak 1.58 s into it.
+    expect svg.contains("begin='show.begin+0.580s' dur='2.000s'")
+    expect svg.contains("begin='show.begin+1.080s' dur='1.000s'")
+  })
 }
