@@ -1,5 +1,5 @@
 // Reads the `key=value` words on a line of a show file, and the numbers and units in them.
-import ./show { Bore, Capacity, Delay, Height, Level, Position, Priority, Tempo, Tilt }
+import ./show { Bore, Capacity, Color, Delay, Height, Level, Position, Priority, Tempo, Tilt }
 
 // What's wrong with a line, in words for its author.
 pub data Mistake { message: Text }
@@ -77,6 +77,11 @@ pub fn Field.level(self) -> Level {
 pub fn Field.priority(self) -> Priority {
   number = @value.to_int() else fail @wrong("must be a whole number")
   Priority.of(number) else fail @wrong("must be from -1000000 to 1000000")
+}
+
+pub fn Field.color(self) -> Color {
+  Color.from_name(@value)
+    else fail @wrong("must be one of {Color.all.map(color => color.name).join(", ")}")
 }
 
 pub fn Field.tempo(self) -> Tempo {

@@ -4,7 +4,7 @@ import io
 import system
 import ./clash { is_safe }
 import ./picture
-import ./plan { Burst, bursts_of, plan }
+import ./plan { Outcome, bursts_of, plan, played }
 import ./report { report }
 import ./show { Show }
 import ./show_file
@@ -36,7 +36,7 @@ fn run(options: Options) {
 
   outcomes = plan(show.pump, show.cues)
   if options.out is some(folder) {
-    save(folder.path(), options.show.path(), show, bursts_of(outcomes)) catch e {
+    save(folder.path(), options.show.path(), show, outcomes) catch e {
       fail Failure.write_failed("{e}")
     }
   }
@@ -46,8 +46,8 @@ fn run(options: Options) {
   }
 }
 
-fn save(folder: Path, source: Path, show: Show, bursts: [Burst]) {
-  proved require is_safe(show.pump, bursts.map(burst => burst.shot))
+fn save(folder: Path, source: Path, show: Show, outcomes: [Outcome]) {
+  proved require is_safe(show.pump, played(outcomes))
 
   valves: Path = "{folder}/valves.csv"
   animation: Path = "{folder}/show.svg"
@@ -56,8 +56,8 @@ fn save(folder: Path, source: Path, show: Show, bursts: [Burst]) {
     fail WouldOverwriteShow {}
   }
 
-  io.save(valves, valve_list(bursts))
-  io.save(animation, picture.draw(show, bursts))
+  io.save(valves, valve_list(bursts_of(outcomes)))
+  io.save(animation, picture.draw(show, outcomes))
 }
 
 // Prints the message on standard error, with any control characters escaped, and returns the code.

@@ -2,25 +2,29 @@
 import markup
 import random
 import ./motion { clock, pixels }
-import ./plan { Burst }
+import ./plan { Outcome, bursts_of }
 import ./show { Nozzle, Show }
 import ./stage { Stage, waterline, width }
+import ./timeline
 import ./water
 
 const garden: Html = embed "garden.html"
 
-pub fn draw(show: Show, bursts: [Burst]) -> Text {
-  stage = Stage(show.nozzles, bursts)
+pub fn draw(show: Show, outcomes: [Outcome]) -> Text {
+  bursts = bursts_of(outcomes)
+  stage = Stage(show, bursts)
   var scatter = random.new(1), jets = List<Html>()  // A fixed seed makes every run draw the same.
   for burst in bursts { jets.push(water.draw(stage, burst, edit scatter)) }
 
   picture: Html = """
-    <svg xmlns="http://www.w3.org/2000/svg" viewBox="0 0 {width} 620" font-family="sans-serif">
+    <svg xmlns="http://www.w3.org/2000/svg" viewBox="0 0 {width} 780" font-family="sans-serif">
     <rect width="0" height="0">{clock(stage.end - stage.start)}</rect>
     {garden}
-    <g fill="none" stroke-linecap="round" stroke-opacity=".85">
+    <g stroke-linecap="round" stroke-opacity=".85">
     {jets}</g>
-    {show.nozzles.map(nozzle => draw_nozzle(stage, nozzle))}</svg>
+    {show.nozzles.map(nozzle => draw_nozzle(stage, nozzle))}
+    {timeline.draw(stage, show, outcomes)}
+    </svg>
 
     """
   picture.xml()

@@ -2,7 +2,7 @@
 // highest level that fits beside those ahead of it, and is never changed afterward.
 import ./clash { Clash, find_clash, is_safe }
 import ./launch { Shot, launch }
-import ./show { Cue, Jet, Level, Pump }
+import ./show { Color, Cue, Jet, Level, Pump }
 
 // A clash is what went wrong at the last level that was tried and refused.
 pub type Verdict = full | lowered(Level, Clash) | dropped(Clash)
@@ -86,7 +86,7 @@ fn launch_all(cue: Cue, level: Level) -> List<Shot> {
 }
 
 // A shot that plays, with the cue and the jet that it came from.
-pub data Burst { cue: Text, jet: Jet, shot: Shot }
+pub data Burst { cue: Text, color: Color, jet: Jet, shot: Shot }
 
 // Lists all that plays. The valve list and the picture are both made from this.
 pub fn bursts_of(outcomes: [Outcome]) -> List<Burst> {
@@ -100,7 +100,7 @@ pub fn bursts_of(outcomes: [Outcome]) -> List<Burst> {
     for i, shot in outcome.shots {
       invariant bursts.map(burst => burst.shot) == played(outcomes[..done]) + outcome.shots[..i]
 
-      bursts.push(Burst { cue: cue.name, jet: cue.jets[i], shot })
+      bursts.push(Burst { cue: cue.name, color: cue.color, jet: cue.jets[i], shot })
     }
   }
 

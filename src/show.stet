@@ -47,12 +47,25 @@ pub data Nozzle {
 pub data Jet { nozzle: Nozzle, peak_at: Time, height: Height, hold: Time }
   where hold > nozzle.close_delay
 
+// The light that a cue's water is drawn in.
+pub table Color | hex: Str {
+  white         | "#d5efff"
+  blue          | "#6fb7ff"
+  teal          | "#5ff0dc"
+  green         | "#a2f07f"
+  gold          | "#ffd878"
+  red           | "#ff7f70"
+  pink          | "#ff9fd6"
+  violet        | "#c0a0ff"
+}
+
 // Jets that play together, or not at all. If they have to be lowered, they all go to one level.
 pub data Cue {
   name: Text,
   line: Size = 1,          // where it's written in the show file
   priority: Priority = 0,  // A higher one is more important.
   floor: Level = 100,      // the lowest level at which it's still worth playing
+  color: Color = :white,
   jets: List<Jet>,
 } where jets.size > 0
 

@@ -89,6 +89,7 @@ fn Draft.add_cues(edit self, kind: CueKind, name: Str, line: Size, take fields: 
   hold = fields.optional("hold")?.duration(@tempo) else default_hold
   figure = @figure(kind, edit fields)
   priority = fields.optional("priority")?.priority() else 0
+  color = fields.optional("color")?.color() else :white
 
   // Lower arcs would peak apart, so a meet plays in full or not at all.
   floor = if figure is :meet { 100 } else { fields.optional("floor")?.level() else default_floor }
@@ -97,7 +98,7 @@ fn Draft.add_cues(edit self, kind: CueKind, name: Str, line: Size, take fields: 
   parts = figure.parts(nozzles)
   for moment in moments {
     jets = parts.map(part => jet(part, moment, hold))
-    @cues.push(Cue { name, line, priority, floor, jets })
+    @cues.push(Cue { name, line, priority, floor, color, jets })
   }
 }
 

@@ -41,6 +41,13 @@ test "a jet cue throws all of its nozzles together" {
   expect (cue.name, cue.line, cue.priority, cue.floor, cue.jets[0].hold) == ("été", 5, 4, 80, 1000)
 }
 
+test "a cue is lit in white unless it names a color" {
+  line = "jet j nozzles=a beat=1 height=1m"
+  expect cues("{line}\n{line} color=gold").map(cue => cue.color.name) == ["white", "gold"]
+  expect refusal("{line} color=mud")
+    == "color=mud must be one of white, blue, teal, green, gold, red, pink, violet"
+}
+
 test "each moment on a line is a cue of its own" {
   expect cues("jet j nozzles=a {each("beat=1,2.5", "at=0s,750ms")} height=1m")
       .map(cue => peaks(cue))

@@ -2,7 +2,7 @@
 import ./launch { gravity }
 import ./motion { Timing }
 import ./plan { Burst }
-import ./show { Nozzle }
+import ./show { Show }
 
 pub const width = 1200
 pub const waterline = 540.0
@@ -14,18 +14,20 @@ const room_above = 440.0
 // show from `start` to `end`.
 pub data Stage { middle_mm: F64, pixels_per_mm: F64, start: Int, end: Int }
 
-pub fn Stage.new(nozzles: [Nozzle], bursts: [Burst]) -> Stage {
+pub fn Stage.new(show: Show, bursts: [Burst]) -> Stage {
   flights = bursts.map(burst => flight_of(burst))
-  places = nozzles.map(nozzle => F64(nozzle.x)) + flights.map(flight => flight.to_mm)
+  places = show.nozzles.map(nozzle => F64(nozzle.x)) + flights.map(flight => flight.to_mm)
   left = places.min_by(x => x) else 0.0
   right = places.max_by(x => x) else 0.0
   top = flights.max_by(flight => flight.height_mm)?.height_mm else 1000.0
+  last_splash = flights.map(flight => flight.stops_at + flight.lasts).max() else 0
+  last_cue = show.cues.map(cue => Int(cue.first_peak())).max() else 0
 
   Stage {
     middle_mm: (left + right) / 2.0,
     pixels_per_mm: 1.0 / max((right - left) / room_across, top / room_above),
     start: min(bursts.map(burst => burst.shot.open_at).min() else 0, 0) - 500,
-    end: (flights.map(flight => flight.stops_at + flight.lasts).max() else 0) + 1000,
+    end: max(last_splash, last_cue) + 1000,
   }
 }
 

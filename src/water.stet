@@ -27,7 +27,7 @@ pub fn draw(stage: Stage, burst: Burst, edit scatter: random.Rng) -> Html {
   for spray in sprays(flight) { drops.push(draw_spray(stage, flight, spray, edit scatter)) }
 
   """
-    <g color="#bfe9ff" stroke="currentColor" stroke-width="{pixels(thickness)}">
+    <g stroke="{burst.color.hex}" fill="{burst.color.hex}" stroke-width="{pixels(thickness)}">
     {draw_surface(stage, flight)}
     {drops}</g>
 
@@ -63,8 +63,8 @@ fn draw_surface(stage: Stage, flight: Flight) -> Html {
 
   """
     <ellipse cx="{pixels(stage.x(flight.from_mm))}" cy="{waterline + 4.0}" rx="34" ry="9"
-      fill="currentColor" filter="url(#glow)" display="none">{lamp}</ellipse>
-    <ellipse cx="{pixels(stage.x(flight.to_mm))}" cy="{waterline + 4.0}" stroke-width="1.5">
+      stroke="none" filter="url(#glow)" display="none">{lamp}</ellipse>
+    <ellipse cx="{pixels(stage.x(flight.to_mm))}" cy="{waterline + 4.0}" fill="none" stroke-width="1.5">
     {change("rx", 4.0, 60.0, ripple)}{change("ry", 1.0, 11.0, ripple)}
     {change("opacity", 0.8, 0.0, ripple)}</ellipse>
     """

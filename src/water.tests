@@ -1,12 +1,12 @@
 import ./launch { launch }
 import ./plan { bursts_of, plan }
 import ./samples { SampleCues, cues_of, nozzle, small_pump }
-import ./show { Jet, Level }
+import ./show { Jet, Level, Show }
 import ./stage { width }
 
 test "the first spray peaks on the beat, and none leaves a shut valve" (jet: Jet, level: Level) {
   shot = launch(jet, level)
-  flight = flight_of(Burst { cue: "c", jet, shot })
+  flight = flight_of(Burst { cue: "c", color: :white, jet, shot })
   found = sprays(flight)
   expect (2 * found[0].leaves_at + flight.lasts - 2 * jet.peak_at).abs() <= 1
 
@@ -19,7 +19,7 @@ test "the first spray peaks on the beat, and none leaves a shut valve" (jet: Jet
 
 test "all the water stays in the picture, and lands before it repeats" (samples: SampleCues) {
   bursts = bursts_of(plan(small_pump, cues_of(samples)))
-  stage = Stage([nozzle(0)], bursts)
+  stage = Stage(Show { pump: small_pump, tempo: none, nozzles: [nozzle(0)], cues: [] }, bursts)
   for burst in bursts {
     flight = flight_of(burst)
     expect 0.0 < stage.x(flight.to_mm) < F64(width)

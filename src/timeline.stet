@@ -1,0 +1,97 @@
+// Draws the strip under the pond, with each cue's fate and the pump's load as the show goes by.
+import markup
+import ./load
+import ./motion { change, pixels }
+import ./plan { Outcome, Verdict }
+import ./show { Show, Tempo, thousandths }
+import ./stage { Stage }
+
+const left = 110.0
+const right = 1170.0
+const top = 630.0
+const full_load = 700.0
+const no_load = 750.0
+const most_ticks = 20
+
+pub fn draw(stage: Stage, show: Show, outcomes: [Outcome]) -> Html {
+  sweep = change("x", left, right, stage.timing(stage.start, stage.end - stage.start))
+  capacity = thousandths(show.pump.flow).without_trailing_zeros()
+
+  """
+    <rect y="620" width="1200" height="160" fill="#070d1a"/>
+    <g font-size="12" fill="#8fb3cc">
+    <g text-anchor="end">
+    <text x="100" y="644">in full</text><text x="100" y="662">lowered</text>
+    <text x="100" y="680">dropped</text><text x="100" y="{full_load + 4.0}">{capacity} l/min</text>
+    <text x="100" y="{no_load}">pump load</text>
+    </g>
+    {ticks(stage, show.tempo).map(tick => draw_tick(stage, tick))}
+    <path d="{load_outline(stage, show, outcomes)}" fill="#2c6fa8"/>
+    <path d="M{left} {full_load}H{right}" stroke="#ff7f70" stroke-dasharray="5 4"/>
+    {outcomes.map(outcome => draw_cue(stage, outcome))}
+    <rect x="{left}" y="{top}" width="1.5" height="{no_load - top}" fill="#fff">{sweep}</rect>
+    </g>
+    """
+}
+
+fn x_at(stage: Stage, at: Int) -> Text {
+  pixels(left + (right - left) * F64(at - stage.start) / F64(stage.end - stage.start))
+}
+
+data Tick { at: Int, label: Text }
+
+// Marks beats if there's a tempo, and otherwise seconds, skipping enough that the labels fit.
+fn ticks(stage: Stage, tempo: Tempo?) -> List<Tick> {
+  per_minute = tempo else 60_000
+  last = stage.end * per_minute / 60_000_000
+  var stride = 1
+  while last / stride >= most_ticks { stride *= 2 }
+
+  List.filled_by(last / stride + 1, i => {
+    count = i * stride
+    label = if tempo is none { "{count} s" } else { "beat {count + 1}" }
+    Tick { at: count * 60_000_000 / per_minute, label }
+  })
+}
+
+fn draw_tick(stage: Stage, tick: Tick) -> Html {
+  x = x_at(stage, tick.at)
+
+  """
+    <path d="M{x} {top}V{no_load + 4.0}" stroke="#1c2a44"/>
+    <text x="{x}" y="{no_load + 18.0}" text-anchor="middle" font-size="11">{tick.label}</text>
+
+    """
+}
+
+fn load_outline(stage: Stage, show: Show, outcomes: [Outcome]) -> Text {
+  var outline = "M{left} {no_load}"
+  for step in load.steps(outcomes.flat_map(outcome => outcome.shots)) {
+    y = no_load + (full_load - no_load) * F64(step.flow) / F64(show.pump.flow)
+    outline.add("H{x_at(stage, step.at)}V{pixels(y)}")
+  }
+
+  outline + "Z"
+}
+
+// A cue's dot swells on its beat.
+fn draw_cue(stage: Stage, outcome: Outcome) -> Html {
+  cue = outcome.cue
+  (y, fate) = row_for(outcome.verdict)
+  fill = if outcome.verdict is :dropped(_) { "#070d1a" } else { cue.color.hex }
+
+  """
+    <circle cx="{x_at(stage, cue.first_peak())}" cy="{y}" r="4" fill="{fill}" stroke="{cue.color.hex}">
+    <title>{cue.name}, line {cue.line}: {fate}</title>
+    {change("r", 10.0, 4.0, stage.timing(cue.first_peak(), 400))}</circle>
+
+    """
+}
+
+fn row_for(verdict: Verdict) -> (Int, Text) {
+  match verdict {
+    :full => (640, "in full")
+    :lowered(level, _) => (658, "lowered to {level}%")
+    :dropped(_) => (676, "dropped")
+  }
+}
