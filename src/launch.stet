@@ -33,9 +33,17 @@ pub spec fn reaches(shot: Shot, jet: Jet, level: Level) -> Bool {
   100 * shot.upward * shot.upward <= needed < 100 * (shot.upward + 1) * (shot.upward + 1)
 }
 
+// The flow that's counted is no less than the bore's area times the speed, since pi is under
+// 3.1415927. The 4 is from the area, and the rest turns µm² × mm/s into ml/min.
+pub spec fn counts_all_its_water(shot: Shot, bore: Bore) -> Bool {
+  shot.flow * 4 * 1_000_000_000 * 10_000_000 >= 31_415_927 * bore * bore * shot.speed * 60
+}
+
 pub fn launch(jet: Jet, level: Level) -> Shot {
   claim peaks_on_beat(result, jet)
   claim reaches(result, jet, level)
+  claim counts_all_its_water(result, jet.nozzle.bore)
+  claim result.speed * jet.nozzle.aim.up >= result.upward * 1_000_000
   claim result.valve == jet.nozzle.valve
   claim result.shut_at == result.close_at + jet.nozzle.close_delay
   claim result.shut_at - (result.open_at + jet.nozzle.open_delay) == jet.hold

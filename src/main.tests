@@ -81,3 +81,20 @@ test "the animation is saved, and starts each jet when its water leaves" with sc
     expect svg.contains("begin='show.begin+1.080s' dur='1.000s'")
   })
 }
+
+const evening: Str = embed "../examples/evening.show"
+
+// A thorough run also damages this show, which has every kind of line.
+test "the example plays as README.md says" with scenarios {
+  with_tool(() => {
+    write_file("evening.show", evening)
+    expect run_command("evening.show --out evening").stdout == """
+      14 cues: 12 in full, 1 lowered, 1 dropped
+      lowered chorus (line 22, at 14.400 s) to 93%: any higher, it would overload the pump at 13.721 s, beside finale, kiss
+      dropped frills (line 23, at 15.000 s): even at 50%, it would overload the pump at 14.549 s, beside finale, kiss, chorus
+      valves: 47 openings, from -0.464 s to 15.992 s
+      pump: busiest at 13.724 s, with 54.989 of 55.000 l/min
+
+      """
+  })
+}
