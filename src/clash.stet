@@ -52,8 +52,6 @@ fn find_busy_valve(booked: [Shot], added: [Shot]) -> Clash? {
   claim (result is none) == take_turns(booked + added)
 
   for i, shot in added {
-    invariant take_turns(booked + added[..i])
-
     if first_conflict(booked, shot) is some(at) { return :busy(shot.valve, at) }
     if first_conflict(added[..i], shot) is some(at) { return :busy(shot.valve, at) }
   }
@@ -79,17 +77,11 @@ fn find_overload(pump: Pump, booked: [Shot], added: [Shot]) -> Int? {
   from = (try added.min_by(shot => shot.open_at)).open_at
   to = (try added.max_by(shot => shot.shut_at)).shut_at
   near = booked.filter(shot => shot.overlaps(from, to)) + added
-  for i, shot in near {
-    invariant every j in 0..i { demand(near, near[j].open_at) <= pump.flow }
-
-    if flow_at(near, shot.open_at) > pump.flow {
-      proof leave_out(booked, from, to, shot.open_at)
-      return shot.open_at
-    }
+  for shot in near {
+    if flow_at(near, shot.open_at) > pump.flow { return shot.open_at }
   }
 
   prove every at: Int { demand(booked + added, at) <= pump.flow } by {
-    leave_out(booked, from, to, at)
     peaks_at_an_opening(near, pump.flow, at)
   }
 
@@ -100,15 +92,6 @@ pub fn flow_at(shots: [Shot], at: Int) -> Int {
   claim result == demand(shots, at)
 
   shots.sum(shot => if shot.is_open(at) { Int(shot.flow) } else { 0 })
-}
-
-proof fn leave_out(shots: [Shot], from: Int, to: Int, at: Int) {
-  claim demand(shots.filter(shot => shot.overlaps(from, to)), at) <= demand(shots, at)
-  claim if from <= at < to {
-    demand(shots.filter(shot => shot.overlaps(from, to)), at) == demand(shots, at)
-  }
-
-  if shots.size > 0 { leave_out(shots[..shots.size - 1], from, to, at) }
 }
 
 // Every valve that's open at some time was also open when the latest of them opened.

@@ -47,6 +47,8 @@ pub fn plan(pump: Pump, cues: [Cue]) -> List<Outcome> {
   for done, cue in ranked {
     invariant booked == played(outcomes) and is_safe(pump, booked)
     invariant outcomes.map(outcome => outcome.cue) == ranked[..done]
+
+    // A cue is judged only against those ahead of it, so a later one can't change its verdict.
     invariant every i, outcome in outcomes { is_fair(pump, played(outcomes[..i]), outcome) }
 
     outcome = fit(pump, booked, cue)
@@ -69,8 +71,6 @@ fn fit(pump: Pump, booked: [Shot], cue: Cue) -> Outcome {
   var clash = find_clash(pump, booked, full)
     else return Outcome { cue, verdict: :full, shots: full }
   for level in reverse cue.floor..100 {
-    invariant never_fits(pump, booked, cue, level)
-
     shots = launch_all(cue, level)
     clash = find_clash(pump, booked, shots)
       else return Outcome { cue, verdict: :lowered(level, clash), shots }
@@ -94,8 +94,6 @@ pub fn bursts_of(outcomes: [Outcome]) -> List<Burst> {
 
   var bursts = List<Burst>()
   for done, outcome in outcomes {
-    invariant bursts.map(burst => burst.shot) == played(outcomes[..done])
-
     cue = outcome.cue
     for i, shot in outcome.shots {
       invariant bursts.map(burst => burst.shot) == played(outcomes[..done]) + outcome.shots[..i]

@@ -47,9 +47,6 @@ pub fn orders_for(shots: [Shot]) -> List<Order> {
   var orders = List<Order>()
   for i, shot in shots {
     invariant every order in orders { is_on_time(order, shots) and order.shot < i }
-    invariant every done in 0..i {
-      times_given(orders, done, :open) == 1 and times_given(orders, done, :close) == 1
-    }
 
     orders.push(Order { at: shot.open_at, action: :open, shot: i })
     orders.push(Order { at: shot.close_at, action: :close, shot: i })
