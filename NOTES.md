@@ -25,3 +25,10 @@
   that opens sooner than its stated delay can't overload the pump.
 - Water flies without air drag, under a gravity of 9.81 m/s², and every nozzle is at pond level.
 - Flows are rounded up to a whole ml/min, and times to the nearest millisecond.
+- A cue that asks for more than the pump can give by itself, or needs a valve that's still busy, is
+  lowered or dropped like one that competes for flow. It isn't a mistake in the show file.
+- The report lists cues by time. Its reason is what went wrong at the last level that was refused.
+- A closing comes before an opening in the same millisecond.
+- `--out` makes its folder and replaces the two files in it, each one whole, the valve list first.
+  It refuses if either of them is the show file.
+- The animation repeats. Drops scatter a little for looks, and the same show always draws the same.
