@@ -1,5 +1,5 @@
 // Works backward from the moment that a jet should peak to its speed and its valve's timings.
-import ./show { Bore, Jet, Level }
+import ./show { Aim, Bore, Jet, Level }
 
 pub const gravity = 9810  // mm/s²
 
@@ -39,11 +39,31 @@ pub spec fn counts_all_its_water(shot: Shot, bore: Bore) -> Bool {
   shot.flow * 4 * 1_000_000_000 * 10_000_000 >= 31_415_927 * bore * bore * shot.speed * 60
 }
 
+// It's also no more than that, rounded up, with a pi of 3.141593. A flow that was counted too high
+// would lower cues that the pump could supply.
+pub spec fn counts_only_its_water(shot: Shot, bore: Bore) -> Bool {
+  (shot.flow - 1) * 4 * 1_000_000_000 * 1_000_000 < 3_141_593 * bore * bore * shot.speed * 60
+}
+
+// The valve is given the least whole speed whose vertical part is `upward` or more.
+pub spec fn is_just_fast_enough(shot: Shot, aim: Aim) -> Bool {
+  (shot.speed - 1) * aim.up < shot.upward * 1_000_000 <= shot.speed * aim.up
+}
+
+// A controller is told `speed`, and never sees `upward`. Rounding it up makes a leaning jet climb
+// up to 0.102 ms longer, so the real water peaks within 0.61 ms of the beat.
+pub spec fn peaks_on_beat_as_ordered(shot: Shot, jet: Jet) -> Bool {
+  climb_ms = jet.peak_at - (shot.open_at + jet.nozzle.open_delay)
+  (shot.speed * jet.nozzle.aim.up - 1000 * gravity * climb_ms).abs() <= 610 * gravity
+}
+
 pub fn launch(jet: Jet, level: Level) -> Shot {
   claim peaks_on_beat(result, jet)
+  claim peaks_on_beat_as_ordered(result, jet)
   claim reaches(result, jet, level)
   claim counts_all_its_water(result, jet.nozzle.bore)
-  claim result.speed * jet.nozzle.aim.up >= result.upward * 1_000_000
+  claim counts_only_its_water(result, jet.nozzle.bore)
+  claim is_just_fast_enough(result, jet.nozzle.aim)
   claim result.valve == jet.nozzle.valve
   claim result.shut_at == result.close_at + jet.nozzle.close_delay
   claim result.shut_at - (result.open_at + jet.nozzle.open_delay) == jet.hold
