@@ -24,7 +24,10 @@
 - A valve counts against the pump from the order to open until it has finished closing, so a valve
   that opens sooner than its stated delay can't overload the pump.
 - Water flies without air drag, under a gravity of 9.81 m/s², and every nozzle is at pond level.
-- Flows are rounded up to a whole ml/min, and times to the nearest millisecond.
+- Rounding never favors the pump. Its flow goes down to a whole ml/min and its head to a whole mm,
+  while a jet's flow goes up to a whole ml/min and a bore to a whole micrometer. A jet's height goes
+  down as the head does.
+- Times, a valve's delays among them, are rounded to the nearest millisecond.
 - A cue that asks for more than the pump can give by itself, or needs a valve that's still busy, is
   lowered or dropped like one that competes for flow. It isn't a mistake in the show file.
 - The report lists cues by time. Its reason is what went wrong at the last level that was refused.

@@ -43,16 +43,19 @@ pub fn Field.items(self) -> List<Field> {
   @value.split(',').map(item => Field { key: @key, value: item })
 }
 
+// This rounds down, so that the pump is never credited with more head than it has. A jet's height
+// rounds the same way, so that one which equals the head still fits.
 pub fn Field.height(self) -> Height {
-  Height.of(@millimeters()) else fail @wrong("must be from 1cm to 100m")
+  Height.of(@millimeters(:floor)) else fail @wrong("must be from 1cm to 100m")
 }
 
 pub fn Field.position(self) -> Position {
-  Position.of(@millimeters()) else fail @wrong("must be from -1000m to 1000m")
+  Position.of(@millimeters(:half_up)) else fail @wrong("must be from -1000m to 1000m")
 }
 
+// This rounds up, so that a jet's flow is never underestimated.
 pub fn Field.bore(self) -> Bore {
-  Bore.of(@measure([unit("mm", 1000), unit("cm", 10_000)]))
+  Bore.of(@measure([unit("mm", 1000), unit("cm", 10_000)], :ceiling))
     else fail @wrong("must be from 0.1mm to 100mm")
 }
 
@@ -119,7 +122,9 @@ fn Field.beat_unit(self, suffix: Str, tempo: Tempo?) -> Unit {
   unit(suffix, 60_000_000_000, per: tempo else fail @wrong("needs a tempo line above it"))
 }
 
-fn Field.millimeters(self) -> Int { @measure([unit("m", 1000), unit("cm", 10), unit("mm", 1)]) }
+fn Field.millimeters(self, rounding: Round) -> Int {
+  @measure([unit("m", 1000), unit("cm", 10), unit("mm", 1)], rounding)
+}
 
 fn Field.micros(self, units: [Unit]) -> Micros {
   Micros.of(@measure(units)) else fail @wrong("must be from 0s to 24 hours")

@@ -14,6 +14,11 @@ test "a pump's flow is rounded down, and a floor up" {
   expect field("33.1%").level() == 34
 }
 
+test "a head or a height is rounded down, and a bore up" {
+  expect field("0.9996m").height() == 999
+  expect field("2.38125mm").bore() == 2382
+}
+
 test "beats follow the tempo, and beat 1 is the start" {
   expect field(each("1.5beats", "1.5beat", "750ms", "0.75s")).duration(120_000) == 750_000
   expect field("1").beat(90_000) == 0

@@ -38,6 +38,25 @@ test "a cue that's in nobody's way but its own is told so" {
     == "dropped x (line 5, at 20.000 s): nozzle b would be busy with another of its own jets at 19.100 s"
 }
 
+test "a pump that's short by less than a unit of rounding is still too weak" {
+  jet = "jet j nozzles=a at=9s"
+  expect report_on("pump flow=9l/min head=0.9996m\nnozzle a x=0m bore=5mm\n{jet} height=1m")
+    .contains("to 99%: any higher, nozzle a would need more than the pump's head")
+
+  // A bore of 3/32 of an inch takes 8.369 l/min at this height.
+  expect report_on("pump flow=8.368l/min head=50m\nnozzle a x=0m bore=2.38125mm\n{jet} height=50m")
+    .contains("to 99%: any higher, it would overload the pump")
+}
+
+test "a jet that's written as high as the pump's head plays in full" {
+  expect report_on("""
+    pump flow=9l/min head=2.1336m
+    nozzle a x=0m bore=5mm
+    jet j nozzles=a at=9s height=2.1336m
+    """)
+    .starts_with("1 cue: 1 in full")
+}
+
 test "an empty show has a report too" {
   expect report_on("pump flow=1l/min head=1m")
     == "0 cues: 0 in full, 0 lowered, 0 dropped\nvalves: none opens\n"
