@@ -35,9 +35,36 @@ pub spec fn is_safe(pump: Pump, shots: [Shot]) -> Bool {
   within_flow(pump, shots) and within_head(pump, shots) and take_turns(shots)
 }
 
+// What the clash says would really happen, at that valve and time, and to one of the added shots.
+pub spec fn would_happen(clash: Clash, pump: Pump, booked: [Shot], added: [Shot]) -> Bool {
+  match clash {
+    :head(valve) => any shot in added {
+      shot.valve == valve and shot.speed * shot.speed > 2 * gravity * pump.head
+    }
+    :busy(valve, at) => is_double_booked(booked, added, valve, at)
+    :flow(at) => demand(booked, at) <= pump.flow < demand(booked + added, at)
+  }
+}
+
+spec fn is_double_booked(booked: [Shot], added: [Shot], valve: Size, at: Int) -> Bool {
+  any i in 0..added.size {
+    has_valve(added[i], valve, at)
+      and (is_in_use(booked, valve, at) or is_in_use(added[..i], valve, at))
+  }
+}
+
+pub spec fn is_in_use(shots: [Shot], valve: Size, at: Int) -> Bool {
+  any shot in shots { has_valve(shot, valve, at) }
+}
+
+spec fn has_valve(shot: Shot, valve: Size, at: Int) -> Bool {
+  shot.valve == valve and shot.open_at <= at < shot.shut_at
+}
+
 pub fn find_clash(pump: Pump, booked: [Shot], added: [Shot]) -> Clash? {
   proved require is_safe(pump, booked)
   claim (result is none) == is_safe(pump, booked + added)
+  claim if result is some(clash) { would_happen(clash, pump, booked, added) }
 
   if added.first_where(shot => shot.speed * shot.speed > 2 * gravity * pump.head) is some(shot) {
     return :head(shot.valve)
@@ -50,6 +77,9 @@ pub fn find_clash(pump: Pump, booked: [Shot], added: [Shot]) -> Clash? {
 fn find_busy_valve(booked: [Shot], added: [Shot]) -> Clash? {
   proved require take_turns(booked)
   claim (result is none) == take_turns(booked + added)
+  claim if result is some(clash) {
+    clash is :busy(valve, at) and is_double_booked(booked, added, valve, at)
+  }
 
   for i, shot in added {
     if first_conflict(booked, shot) is some(at) { return :busy(shot.valve, at) }

@@ -1,6 +1,6 @@
 // Shares the pump and the valves among the cues. Each cue, from the most important down, takes the
 // highest level that fits beside those ahead of it, and is never changed afterward.
-import ./clash { Clash, find_clash, is_safe }
+import ./clash { Clash, find_clash, is_safe, would_happen }
 import ./launch { Shot, launch }
 import ./show { Color, Cue, Jet, Level, Pump }
 
@@ -12,15 +12,19 @@ pub data Outcome { cue: Cue, verdict: Verdict, shots: List<Shot> }
 
 pub spec fn played(outcomes: [Outcome]) -> [Shot] { outcomes.flat_map(outcome => outcome.shots) }
 
-// The verdict tells the truth about what plays, and no higher level would have been safe.
+// The verdict tells the truth about what plays, and no higher level would have been safe. Its clash
+// is one that would happen at the lowest level that was refused.
 pub spec fn is_fair(pump: Pump, ahead: [Shot], outcome: Outcome) -> Bool {
   cue = outcome.cue
   match outcome.verdict {
     :full => outcome.shots == shots_at(cue, 100)
-    :lowered(level, _) => cue.floor <= level < 100
+    :lowered(level, clash) => cue.floor <= level < 100
       and outcome.shots == shots_at(cue, level)
       and never_fits(pump, ahead, cue, level + 1)
-    :dropped(_) => outcome.shots.size == 0 and never_fits(pump, ahead, cue, cue.floor)
+      and would_happen(clash, pump, ahead, shots_at(cue, level + 1))
+    :dropped(clash) => outcome.shots.size == 0
+      and never_fits(pump, ahead, cue, cue.floor)
+      and would_happen(clash, pump, ahead, shots_at(cue, cue.floor))
   }
 }
 
@@ -71,6 +75,8 @@ fn fit(pump: Pump, booked: [Shot], cue: Cue) -> Outcome {
   var clash = find_clash(pump, booked, full)
     else return Outcome { cue, verdict: :full, shots: full }
   for level in reverse cue.floor..100 {
+    invariant would_happen(clash, pump, booked, shots_at(cue, level))
+
     shots = launch_all(cue, level)
     clash = find_clash(pump, booked, shots)
       else return Outcome { cue, verdict: :lowered(level, clash), shots }
