@@ -36,13 +36,16 @@ spec fn never_fits(pump: Pump, ahead: [Shot], cue: Cue, lowest: Int) -> Bool {
 
 spec fn shots_at(cue: Cue, level: Level) -> [Shot] { cue.jets.map(jet => launch(jet, level)) }
 
-// Returns an outcome for each cue, the most important first. Equals stay in their written order.
+// Returns an outcome for each cue, the most important first.
 pub fn plan(pump: Pump, cues: [Cue]) -> List<Outcome> {
   claim is_safe(pump, played(result))
   claim is_permutation(result.map(outcome => outcome.cue), cues)
   claim every i in 0..result.size {
     every j in 0..i { result[j].cue.priority >= result[i].cue.priority }
   }
+
+  // Of two equally important cues, the one that's written first is ahead, and so it wins.
+  claim keeps_ties(result.map(outcome => outcome.cue), cues, (a, b) => a.priority > b.priority)
 
   claim every i, outcome in result { is_fair(pump, played(result[..i]), outcome) }
 
