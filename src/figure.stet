@@ -11,6 +11,8 @@ pub type Figure =
 pub data Part { nozzle: Nozzle, after: Int, height: Height }
 
 pub fn Figure.parts(self, nozzles: [Nozzle]) -> List<Part> {
+  claim if succeeds { result.map(part => part.nozzle) == nozzles }
+
   match self {
     :jet(height) => together(nozzles, height)
     :wave(step, first, last) => {

@@ -34,7 +34,7 @@ fn millionths(share: F64) -> Int {
 
 pub data Nozzle {
   name: Text,
-  valve: Size,  // No two nozzles of a show have the same number.
+  valve: Size,  // its position among the show's nozzles
   x: Position = 0,
   aim: Aim = Aim { up: 1_000_000, right: 0 },
   bore: Bore,
@@ -71,8 +71,26 @@ pub data Cue {
 
 pub fn Cue.first_peak(self) -> Time { @jets[0].peak_at }
 
-// Each nozzle's `valve` is its position in `nozzles`.
 pub data Show { pump: Pump, tempo: Tempo?, nozzles: List<Nozzle>, cues: List<Cue> }
+
+// The plan knows a valve by its number, and the valve list and the report by its nozzle's name.
+// This says that they agree.
+pub spec fn is_wired(show: Show) -> Bool {
+  are_distinct(show.nozzles) and every cue in show.cues {
+    every jet in cue.jets { is_listed(jet.nozzle, show.nozzles) }
+  }
+}
+
+// Each nozzle has a number and a name of its own.
+pub spec fn are_distinct(nozzles: [Nozzle]) -> Bool {
+  every i, nozzle in nozzles {
+    nozzle.valve == i and every j in 0..i { nozzles[j].name != nozzle.name }
+  }
+}
+
+pub spec fn is_listed(nozzle: Nozzle, nozzles: [Nozzle]) -> Bool {
+  nozzle.valve < nozzles.size and nozzles[nozzle.valve] == nozzle
+}
 
 // Writes milliseconds as seconds, millimeters as meters, or milliliters as liters.
 pub fn thousandths(count: Int) -> Text { Thousandths.units(count).text() }

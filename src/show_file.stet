@@ -2,7 +2,9 @@
 import unicode
 import ./fields { Field, Fields, Micros, mistake }
 import ./figure { Figure, Part }
-import ./show { Cue, Jet, Nozzle, Pump, Show, Tempo, Time, aim_for }
+import ./show {
+  Cue, Jet, Nozzle, Pump, Show, Tempo, Time, aim_for, are_distinct, is_listed, is_wired,
+}
 
 const default_floor = 50
 const default_hold = 500_000  // microseconds
@@ -11,6 +13,8 @@ const default_hold = 500_000  // microseconds
 pub data InvalidShow { line: Size?, message: Text }
 
 pub fn parse(text: Str) -> Show {
+  claim if succeeds { is_wired(result) }
+
   var draft = Draft {}
   for index, line in text.trim_prefix("\u{feff}").lines() {
     draft.add_line(line, index + 1) catch e {
@@ -31,6 +35,11 @@ type Draft {
   nozzles: Map<Text, Nozzle> = Map(),
   cues: List<Cue> = [],
 }
+  claim every name, nozzle in @nozzles { nozzle.name == name }
+  claim are_distinct(@nozzles.values())
+  claim every cue in @cues {
+    every jet in cue.jets { is_listed(jet.nozzle, @nozzles.values()) }
+  }
 
 fn Draft.add_line(edit self, line: Str, number: Size) {
   words = line.cut('#').0.words().list()
@@ -85,6 +94,7 @@ fn Draft.add_nozzle(edit self, name: Str, take fields: Fields) {
 // A line that lists several moments makes a cue for each, and each one competes by itself.
 fn Draft.add_cues(edit self, kind: CueKind, name: Str, line: Size, take fields: Fields) {
   nozzles = fields.required("nozzles").items().map(item => @nozzle(item))
+  prove every nozzle in nozzles { is_listed(nozzle, @nozzles.values()) }
   moments = @moments(edit fields)
   hold = fields.optional("hold")?.duration(@tempo) else default_hold
   figure = @figure(kind, edit fields)
@@ -96,8 +106,10 @@ fn Draft.add_cues(edit self, kind: CueKind, name: Str, line: Size, take fields: 
   fields.finish()
 
   parts = figure.parts(nozzles)
+  prove every part in parts { is_listed(part.nozzle, @nozzles.values()) }
   for moment in moments {
     jets = parts.map(part => jet(part, moment, hold))
+    prove every each in jets { is_listed(each.nozzle, @nozzles.values()) }
     @cues.push(Cue { name, line, priority, floor, color, jets })
   }
 }
@@ -119,6 +131,8 @@ fn Draft.figure(self, kind: CueKind, edit fields: Fields) -> Figure {
 }
 
 fn Draft.nozzle(self, field: Field) -> Nozzle {
+  claim if succeeds { is_listed(result, @nozzles.values()) }
+
   @nozzles.get(field.value) else fail mistake("no nozzle named {field.value} is listed above")
 }
 
@@ -131,6 +145,8 @@ fn Draft.moments(self, edit fields: Fields) -> List<Micros> {
 }
 
 fn jet(part: Part, moment: Micros, hold_micros: Micros) -> Jet {
+  claim if succeeds { result.nozzle == part.nozzle }
+
   nozzle = part.nozzle
   peak_at = Time.of(nearest_ms(moment + part.after)) else fail mistake("the cue runs past 24 hours")
   hold = nearest_ms(hold_micros)
