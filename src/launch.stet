@@ -57,16 +57,22 @@ pub spec fn peaks_on_beat_as_ordered(shot: Shot, jet: Jet) -> Bool {
   (shot.speed * jet.nozzle.aim.up - 1000 * gravity * climb_ms).abs() <= 610 * gravity
 }
 
+// All that's true of a jet's shot at any level: the valve, the timings and the flow are those of
+// the jet's own nozzle.
+pub spec fn throws(shot: Shot, jet: Jet) -> Bool {
+  shot.valve == jet.nozzle.valve
+    and peaks_on_beat(shot, jet)
+    and peaks_on_beat_as_ordered(shot, jet)
+    and is_just_fast_enough(shot, jet.nozzle.aim)
+    and counts_all_its_water(shot, jet.nozzle.bore)
+    and counts_only_its_water(shot, jet.nozzle.bore)
+    and shot.shut_at == shot.close_at + jet.nozzle.close_delay
+    and shot.shut_at - (shot.open_at + jet.nozzle.open_delay) == jet.hold
+}
+
 pub fn launch(jet: Jet, level: Level) -> Shot {
-  claim peaks_on_beat(result, jet)
-  claim peaks_on_beat_as_ordered(result, jet)
+  claim throws(result, jet)
   claim reaches(result, jet, level)
-  claim counts_all_its_water(result, jet.nozzle.bore)
-  claim counts_only_its_water(result, jet.nozzle.bore)
-  claim is_just_fast_enough(result, jet.nozzle.aim)
-  claim result.valve == jet.nozzle.valve
-  claim result.shut_at == result.close_at + jet.nozzle.close_delay
-  claim result.shut_at - (result.open_at + jet.nozzle.open_delay) == jet.hold
 
   upward = (2 * gravity * jet.height * level / 100).isqrt()
   speed = (upward * 1_000_000).ceil_div(jet.nozzle.aim.up)

@@ -4,7 +4,7 @@ import io
 import system
 import ./clash { is_safe }
 import ./picture
-import ./plan { Outcome, bursts_of, plan, played }
+import ./plan { Outcome, bursts_of, is_paired, plan, played }
 import ./report { report }
 import ./show { Show }
 import ./show_file
@@ -48,6 +48,7 @@ fn run(options: Options) {
 
 fn save(folder: Path, source: Path, show: Show, outcomes: [Outcome]) {
   proved require is_safe(show.pump, played(outcomes))
+  proved require every outcome in outcomes { is_paired(outcome) }
 
   valves: Path = "{folder}/valves.csv"
   animation: Path = "{folder}/show.svg"

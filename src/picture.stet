@@ -2,7 +2,7 @@
 import markup
 import random
 import ./motion { clock, pixels }
-import ./plan { Outcome, bursts_of }
+import ./plan { Outcome, bursts_of, is_paired }
 import ./show { Nozzle, Show }
 import ./stage { Stage, waterline, width }
 import ./timeline
@@ -11,6 +11,8 @@ import ./water
 const garden: Html = embed "garden.html"
 
 pub fn draw(show: Show, outcomes: [Outcome]) -> Text {
+  proved require every outcome in outcomes { is_paired(outcome) }
+
   bursts = bursts_of(outcomes)
   stage = Stage(show, bursts)
   var scatter = random.new(1), jets = List<Html>()  // A fixed seed makes every run draw the same.

@@ -1,14 +1,20 @@
 // Shares the pump and the valves among the cues. Each cue, from the most important down, takes the
 // highest level that fits beside those ahead of it, and is never changed afterward.
 import ./clash { Clash, find_clash, is_safe, would_happen }
-import ./launch { Shot, launch }
+import ./launch { Shot, launch, throws }
 import ./show { Color, Cue, Jet, Level, Pump }
 
 // A clash is what went wrong at the last level that was tried and refused.
 pub type Verdict = full | lowered(Level, Clash) | dropped(Clash)
 
-// There's a shot for each of the cue's jets, in the same order, unless it was dropped.
 pub data Outcome { cue: Cue, verdict: Verdict, shots: List<Shot> }
+
+// There's a shot for each of the cue's jets, in the same order, unless it was dropped.
+pub spec fn is_paired(outcome: Outcome) -> Bool {
+  jets = outcome.cue.jets
+  outcome.shots.size == (if outcome.verdict is :dropped(_) { 0 } else { jets.size })
+    and every i, shot in outcome.shots { throws(shot, jets[i]) }
+}
 
 pub spec fn played(outcomes: [Outcome]) -> [Shot] { outcomes.flat_map(outcome => outcome.shots) }
 
@@ -48,6 +54,7 @@ pub fn plan(pump: Pump, cues: [Cue]) -> List<Outcome> {
   claim keeps_ties(result.map(outcome => outcome.cue), cues, (a, b) => a.priority > b.priority)
 
   claim every i, outcome in result { is_fair(pump, played(result[..i]), outcome) }
+  claim every outcome in result { is_paired(outcome) }
 
   ranked = cues.sorted_by(cue => -cue.priority)
   var outcomes = List<Outcome>(), booked = List<Shot>()
@@ -73,6 +80,7 @@ fn fit(pump: Pump, booked: [Shot], cue: Cue) -> Outcome {
   claim result.cue == cue
   claim is_safe(pump, booked + result.shots)
   claim is_fair(pump, booked, result)
+  claim is_paired(result)
 
   full = launch_all(cue, 100)
   var clash = find_clash(pump, booked, full)
@@ -97,15 +105,30 @@ fn launch_all(cue: Cue, level: Level) -> List<Shot> {
 // A shot that plays, with the cue and the jet that it came from.
 pub data Burst { cue: Text, color: Color, jet: Jet, shot: Shot }
 
+spec fn jets_played(outcome: Outcome) -> [(Text, Color, Jet)] {
+  cue = outcome.cue
+  if outcome.verdict is :dropped(_) { [] } else { cue.jets.map(jet => (cue.name, cue.color, jet)) }
+}
+
 // Lists all that plays. The valve list and the picture are both made from this.
 pub fn bursts_of(outcomes: [Outcome]) -> List<Burst> {
+  proved require every outcome in outcomes { is_paired(outcome) }
   claim result.map(burst => burst.shot) == played(outcomes)
+  claim result.map(burst => (burst.cue, burst.color, burst.jet)) == outcomes.flat_map(jets_played)
+  claim every burst in result { throws(burst.shot, burst.jet) }
 
   var bursts = List<Burst>()
   for done, outcome in outcomes {
+    invariant bursts.map(burst => (burst.cue, burst.color, burst.jet))
+      == outcomes[..done].flat_map(jets_played)
+    invariant every burst in bursts { throws(burst.shot, burst.jet) }
+
     cue = outcome.cue
     for i, shot in outcome.shots {
       invariant bursts.map(burst => burst.shot) == played(outcomes[..done]) + outcome.shots[..i]
+      invariant bursts.map(burst => (burst.cue, burst.color, burst.jet))
+        == outcomes[..done].flat_map(jets_played) + jets_played(outcome)[..i]
+      invariant every burst in bursts { throws(burst.shot, burst.jet) }
 
       bursts.push(Burst { cue: cue.name, color: cue.color, jet: cue.jets[i], shot })
     }
