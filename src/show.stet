@@ -93,6 +93,10 @@ pub spec fn is_listed(nozzle: Nozzle, nozzles: [Nozzle]) -> Bool {
 }
 
 // Writes milliseconds as seconds, millimeters as meters, or milliliters as liters.
-pub fn thousandths(count: Int) -> Text { Thousandths.units(count).text() }
+pub fn thousandths(count: Int) -> Text {
+  claim result == fixed_point_text(count, 3)
+
+  Thousandths.units(count).text()
+}
 
 type Thousandths = Decimal(3)

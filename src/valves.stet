@@ -56,12 +56,18 @@ pub fn orders_for(shots: [Shot]) -> List<Order> {
   orders
 }
 
+const header = "time_s,nozzle,action,speed_m_per_s,flow_l_per_min,cue,peak_s\n"
+
 // Writes the orders as CSV. Names are plain words, so nothing needs quoting.
 pub fn valve_list(bursts: [Burst]) -> Text {
   proved require take_turns(bursts.map(burst => burst.shot))
+  claim result.bytes == header.bytes + rows(bursts, orders_for(bursts.map(burst => burst.shot)))
 
-  var csv = "time_s,nozzle,action,speed_m_per_s,flow_l_per_min,cue,peak_s\n"
-  for order in orders_for(bursts.map(burst => burst.shot)) {
+  var csv: Text = header
+  orders = orders_for(bursts.map(burst => burst.shot))
+  for done, order in orders {
+    invariant csv.bytes == header.bytes + rows(bursts, orders[..done])
+
     burst = bursts[order.shot]
     (speed, flow) = if order.action is :open { (burst.shot.speed, burst.shot.flow) } else { (0, 0) }
     csv.add("{thousandths(order.at)},{burst.jet.nozzle.name},{order.action.name},")
@@ -71,4 +77,30 @@ pub fn valve_list(bursts: [Burst]) -> Text {
   }
 
   csv
+}
+
+spec fn rows(bursts: [Burst], orders: [Order]) -> [u8] {
+  orders.flat_map(order => if bursts.get(order.shot) is some(burst) {
+    row(burst, order.action)
+  } else {
+    []
+  })
+}
+
+// Every column comes from the one burst. A closing gives no speed and no flow.
+spec fn row(burst: Burst, action: Action) -> [u8] {
+  shot = burst.shot
+  (at, word, speed, flow) = match action {
+    :open => (shot.open_at, "open", Int(shot.speed), Int(shot.flow))
+    :close => (shot.close_at, "close", 0, 0)
+  }
+
+  fixed_point_text(at, 3)
+    + ",{burst.jet.nozzle.name},{word},".bytes
+    + fixed_point_text(speed, 3)
+    + [',']
+    + fixed_point_text(flow, 3)
+    + ",{burst.cue},".bytes
+    + fixed_point_text(burst.jet.peak_at, 3)
+    + ['\n']
 }
