@@ -6,7 +6,7 @@ import ./clash { is_safe }
 import ./picture
 import ./plan { Outcome, bursts_of, is_paired, plan, played }
 import ./report { report }
-import ./show { Show }
+import ./show { Show, is_listed, is_wired }
 import ./show_file
 import ./valves { valve_list }
 
@@ -48,7 +48,8 @@ fn run(options: Options) {
 
 fn save(folder: Path, source: Path, show: Show, outcomes: [Outcome]) {
   proved require is_safe(show.pump, played(outcomes))
-  proved require every outcome in outcomes { is_paired(outcome) }
+  proved require every outcome in outcomes { is_paired(outcome) and show.cues.has(outcome.cue) }
+  proved require is_wired(show)
 
   valves: Path = "{folder}/valves.csv"
   animation: Path = "{folder}/show.svg"
@@ -57,7 +58,9 @@ fn save(folder: Path, source: Path, show: Show, outcomes: [Outcome]) {
     fail WouldOverwriteShow {}
   }
 
-  io.save(valves, valve_list(bursts_of(outcomes)))
+  bursts = bursts_of(outcomes)
+  prove every burst in bursts { is_listed(burst.jet.nozzle, show.nozzles) }
+  io.save(valves, valve_list(bursts))
   io.save(animation, picture.draw(show, outcomes))
 }
 

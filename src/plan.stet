@@ -116,6 +116,9 @@ pub fn bursts_of(outcomes: [Outcome]) -> List<Burst> {
   claim result.map(burst => burst.shot) == played(outcomes)
   claim result.map(burst => (burst.cue, burst.color, burst.jet)) == outcomes.flat_map(jets_played)
   claim every burst in result { throws(burst.shot, burst.jet) }
+  claim every burst in result {
+    any outcome in outcomes { outcome.cue.jets.has(burst.jet) }
+  }
 
   var bursts = List<Burst>()
   for done, outcome in outcomes {

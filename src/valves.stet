@@ -1,6 +1,6 @@
 // Turns shots into the timed list of orders that a valve controller follows.
 import ./clash { take_turns }
-import ./launch { Shot }
+import ./launch { Shot, throws }
 import ./plan { Burst }
 import ./show { thousandths }
 
@@ -33,6 +33,14 @@ pub fn orders_for(shots: [Shot]) -> List<Order> {
     every earlier in 0..later { result[earlier].at <= result[later].at }
   }
 
+  claim every later in 0..result.size {
+    every earlier in 0..later {
+      if result[earlier].action is :open and result[later].action is :close {
+        result[earlier].at < result[later].at
+      }
+    }
+  }
+
   // A valve is told nothing else between an opening and its closing.
   claim every last in 0..result.size {
     every between in 0..last {
@@ -61,7 +69,11 @@ const header = "time_s,nozzle,action,speed_m_per_s,flow_l_per_min,cue,peak_s\n"
 // Writes the orders as CSV. Names are plain words, so nothing needs quoting.
 pub fn valve_list(bursts: [Burst]) -> Text {
   proved require take_turns(bursts.map(burst => burst.shot))
-  claim result.bytes == header.bytes + rows(bursts, orders_for(bursts.map(burst => burst.shot)))
+  proved require every burst in bursts { throws(burst.shot, burst.jet) }
+  proved require names_match_valves(bursts)
+  claim if orders_for(bursts.map(burst => burst.shot)) returns given {
+    result.bytes == header.bytes + rows(bursts, given) and waits_until_shut(bursts, given)
+  }
 
   var csv: Text = header
   orders = orders_for(bursts.map(burst => burst.shot))
@@ -77,6 +89,29 @@ pub fn valve_list(bursts: [Burst]) -> Text {
   }
 
   csv
+}
+
+spec fn names_match_valves(bursts: [Burst]) -> Bool {
+  every a in bursts {
+    every b in bursts {
+      (a.jet.nozzle.name == b.jet.nozzle.name) == (a.shot.valve == b.shot.valve)
+    }
+  }
+}
+
+// A controller knows a valve only by its name. Whenever two rows name one nozzle for different
+// bursts, the first burst's valve has had its whole delay to close before the second one opens.
+spec fn waits_until_shut(bursts: [Burst], orders: [Order]) -> Bool {
+  every later in 0..orders.size {
+    every earlier in 0..later {
+      bursts.get(orders[earlier].shot) is some(first)
+        and bursts.get(orders[later].shot) is some(second)
+        and if orders[earlier].shot != orders[later].shot
+            and first.jet.nozzle.name == second.jet.nozzle.name {
+              first.shot.close_at + first.jet.nozzle.close_delay <= second.shot.open_at
+            }
+    }
+  }
 }
 
 spec fn rows(bursts: [Burst], orders: [Order]) -> [u8] {
