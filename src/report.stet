@@ -6,19 +6,33 @@ import ./plan { Outcome }
 import ./show { Show, thousandths }
 
 pub fn report(show: Show, outcomes: [Outcome]) -> Text {
+  claim result
+    == ([tally(outcomes)] + setbacks(show, outcomes) + summary(show, outcomes)).join("\n") + "\n"
+
+  var lines: List<Text> = [tally(outcomes)]
+  lines.extend(setbacks(show, outcomes))
+  lines.extend(summary(show, outcomes))
+
+  lines.join("\n") + "\n"
+}
+
+fn tally(outcomes: [Outcome]) -> Text {
   full = outcomes.count(outcome => outcome.verdict is :full)
   lowered = outcomes.count(outcome => outcome.verdict is :lowered(_, _))
   dropped = outcomes.count(outcome => outcome.verdict is :dropped(_))
-  var lines: List<Text> = [
-    "{outcomes.size.with_noun("cue", "cues")}: {full} in full, {lowered} lowered, {dropped} dropped",
-  ]
+  "{outcomes.size.with_noun("cue", "cues")}: {full} in full, {lowered} lowered, {dropped} dropped"
+}
+
+// Returns a line for each cue that gave way, by time.
+fn setbacks(show: Show, outcomes: [Outcome]) -> List<Text> {
+  claim result.size == outcomes.count(outcome => outcome.verdict is not :full)
+  claim every rank, outcome in outcomes {
+    if setback(show, outcomes[..rank], outcome) returns some(line) { result.has(line) }
+  }
 
   var ranks = List.filled_by(outcomes.size, rank => rank)
   ranks.sort_by(rank => (outcomes[rank].cue.first_peak(), outcomes[rank].cue.line))
-  lines.extend(ranks.filter_map(rank => setback(show, outcomes[..rank], outcomes[rank])))
-  lines.extend(summary(show, outcomes.flat_map(outcome => outcome.shots)))
-
-  lines.join("\n") + "\n"
+  ranks.filter_map(rank => setback(show, outcomes[..rank], outcomes[rank]))
 }
 
 fn setback(show: Show, ahead: [Outcome], outcome: Outcome) -> Text? {
@@ -63,7 +77,8 @@ fn rivals(ahead: [Outcome], is_in_the_way: fn(Shot) -> Bool) -> Text? {
   if names.size == 0 { none } else { names.keys().join(", ") }
 }
 
-fn summary(show: Show, shots: [Shot]) -> List<Text> {
+fn summary(show: Show, outcomes: [Outcome]) -> List<Text> {
+  shots = outcomes.flat_map(outcome => outcome.shots)
   steps = load.steps(shots)
   peak = steps.min_by(step => -step.flow) else return ["valves: none opens"]
   span = "from {thousandths(steps[0].at)} s to {thousandths(steps[steps.size - 1].at)} s"
