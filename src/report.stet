@@ -1,9 +1,9 @@
 // Tells the show's author which cues gave way, why, and how hard the pump works.
-import ./clash { Clash }
+import ./clash { Clash, is_in_use, would_happen }
 import ./launch { Shot }
 import ./load
-import ./plan { Outcome }
-import ./show { Show, thousandths }
+import ./plan { Outcome, played }
+import ./show { Pump, Show, thousandths }
 
 pub fn report(show: Show, outcomes: [Outcome]) -> Text {
   claim result
@@ -37,6 +37,15 @@ fn setbacks(show: Show, outcomes: [Outcome]) -> List<Text> {
 
 fn setback(show: Show, ahead: [Outcome], outcome: Outcome) -> Text? {
   claim (result is none) == (outcome.verdict is :full)
+  claim if result is some(line) {
+    match outcome.verdict {
+      :full => false
+      :lowered(level, clash) => line.starts_with("lowered {outcome.cue.name} ")
+        and line.ends_with(" to {level}%: any higher, {reason(show, ahead, clash)}")
+      :dropped(clash) => line.starts_with("dropped {outcome.cue.name} ")
+        and line.ends_with(reason(show, ahead, clash))
+    }
+  }
 
   cue = outcome.cue
   label = "{cue.name} (line {cue.line}, at {thousandths(cue.first_peak())} s)"
@@ -52,29 +61,75 @@ fn setback(show: Show, ahead: [Outcome], outcome: Outcome) -> Text? {
 }
 
 fn reason(show: Show, ahead: [Outcome], clash: Clash) -> Text {
+  names = rivals(ahead, clash)
   match clash {
     :head(valve) => "nozzle {show.nozzles[valve].name} would need more than the pump's head"
     :busy(valve, at) => {
-      rival = rivals(ahead, shot => shot.valve == valve and shot.is_open(at))
-        else "another of its own jets"
+      rival = if names.is_empty() { "another of its own jets" } else { names.join(", ") }
       "nozzle {show.nozzles[valve].name} would be busy with {rival} at {thousandths(at)} s"
     }
     :flow(at) => {
-      beside =
-        rivals(ahead, shot => shot.is_open(at)).map(names => "beside {names}") else "by itself"
+      beside = if names.is_empty() { "by itself" } else { "beside {names.join(", ")}" }
       "it would overload the pump at {thousandths(at)} s, {beside}"
     }
   }
 }
 
-// Names the cues that have such a shot, or returns none if there aren't any.
-fn rivals(ahead: [Outcome], is_in_the_way: fn(Shot) -> Bool) -> Text? {
-  var names = Set<Text>()
-  for outcome in ahead {
-    if outcome.shots.any(is_in_the_way) { names.add(outcome.cue.name) }
+// Names the cues that have a part in the clash, each one once.
+fn rivals(ahead: [Outcome], clash: Clash) -> List<Text> {
+  claim every name in result {
+    any outcome in ahead {
+      outcome.cue.name == name and is_in_the_way(outcome.shots, clash)
+    }
   }
 
-  if names.size == 0 { none } else { names.keys().join(", ") }
+  claim every outcome in ahead {
+    if is_in_the_way(outcome.shots, clash) { result.has(outcome.cue.name) }
+  }
+
+  var names = Set<Text>()
+  for done, outcome in ahead {
+    invariant every name in names {
+      any seen in ahead[..done] { seen.cue.name == name and is_in_the_way(seen.shots, clash) }
+    }
+
+    invariant every seen in ahead[..done] {
+      if is_in_the_way(seen.shots, clash) { names.has(seen.cue.name) }
+    }
+
+    if outcome.shots.any(shot => has_part_in(shot, clash)) { names.add(outcome.cue.name) }
+  }
+
+  names.keys()
+}
+
+fn has_part_in(shot: Shot, clash: Clash) -> Bool {
+  match clash {
+    :head(_) => false
+    :busy(valve, at) => shot.valve == valve and shot.is_open(at)
+    :flow(at) => shot.is_open(at)
+  }
+}
+
+// Some of these shots have the clash's valve at its time, or are drawing on the pump then.
+spec fn is_in_the_way(shots: [Shot], clash: Clash) -> Bool {
+  match clash {
+    :head(_) => false
+    :busy(valve, at) => is_in_use(shots, valve, at)
+    :flow(at) => any shot in shots { shot.open_at <= at < shot.shut_at }
+  }
+}
+
+// A reason that names no rival blames the cue itself, and rightly: it would have had the same clash
+// in a show of its own.
+pub proof fn no_rival_means_its_own_fault(
+  pump: Pump,
+  ahead: [Outcome],
+  added: [Shot],
+  clash: Clash,
+) {
+  require would_happen(clash, pump, played(ahead), added)
+  claim if rivals(ahead, clash).is_empty() { would_happen(clash, pump, [], added) }
 }
 
 fn summary(show: Show, outcomes: [Outcome]) -> List<Text> {
