@@ -27,7 +27,22 @@ WouldOverwriteShow is Shown {
   fn text(self) -> LogLine { "saving there would overwrite the show file" }
 }
 
+// Nothing is written except by `save`.
+claim never uses files except [files.read, save]
+
 fn run(options: Options) {
+  // The files and the report all come from one plan, which is that of the show that was read.
+  claim before save(_, _, saved, planned) {
+    last show_file.parse returned parsed
+      and parsed == saved
+      and planned == plan(saved.pump, saved.cues)
+  }
+
+  claim if succeeds {
+    last show_file.parse returned parsed
+      and io.printed() == report(parsed, plan(parsed.pump, parsed.cues)).bytes
+  }
+
   text = io.read_text(options.show.path()) catch e { fail Failure.read_failed("{e}") }
   show = show_file.parse(text) catch e {
     place = if e.line is some(line) { "line {line}: " } else { "" }
@@ -50,6 +65,10 @@ fn save(folder: Path, source: Path, show: Show, outcomes: [Outcome]) {
   proved require is_safe(show.pump, played(outcomes))
   proved require every outcome in outcomes { is_paired(outcome) and show.cues.has(outcome.cue) }
   proved require is_wired(show)
+  claim never uses files except [files.read, io.make_folders, io.save]
+  claim before io.save(_, bytes, _) {
+    bytes == valve_list(bursts_of(outcomes)).bytes or bytes == picture.draw(show, outcomes).bytes
+  }
 
   valves: Path = "{folder}/valves.csv"
   animation: Path = "{folder}/show.svg"
