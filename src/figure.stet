@@ -13,6 +13,14 @@ pub data Part { nozzle: Nozzle, after: Int, height: Height }
 pub fn Figure.parts(self, nozzles: [Nozzle]) -> List<Part> {
   claim if succeeds { result.map(part => part.nozzle) == nozzles }
 
+  claim if succeeds and self is :meet {
+    result[..] is [a, b]
+      and a.after == 0
+      and b.after == 0
+      and a.height == b.height
+      and meet_at(a.nozzle, b.nozzle, a.height)
+  }
+
   match self {
     :jet(height) => together(nozzles, height)
     :wave(step, first, last) => {
@@ -38,16 +46,43 @@ fn together(nozzles: [Nozzle], height: Height) -> List<Part> {
   nozzles.map(nozzle => Part { nozzle, after: 0, height })
 }
 
-// An arc of height h peaks 2h·tan(tilt) to the side of its nozzle. So the tilts and the gap leave
-// only one height at which both peak at the same point.
+// An arc of height h peaks 2h·tan(tilt) to the side of its nozzle. This is how far a's peak is to
+// the right of b's when h is that many half millimeters, times both upward shares to keep it whole.
+spec fn overshoot(a: Nozzle, b: Nozzle, halves: Int) -> Int {
+  (a.x * a.aim.up + halves * a.aim.right) * b.aim.up
+    - (b.x * b.aim.up + halves * b.aim.right) * a.aim.up
+}
+
+// The two peaks pass each other within half a millimeter of this height.
+spec fn meet_at(a: Nozzle, b: Nozzle, height: Int) -> Bool {
+  below = overshoot(a, b, 2 * height - 1)
+  above = overshoot(a, b, 2 * height + 1)
+  below <= 0 < above or above < 0 <= below
+}
+
+// The tilts and the gap leave only one height at which both arcs peak at the same point.
 fn meeting_height(a: Nozzle, b: Nozzle) -> Height {
+  claim if succeeds { meet_at(a, b, result) }
+  claim if fails {
+    every height: Height { not meet_at(a, b, height) }
+  }
+
   gap = b.x - a.x
   closing = a.aim.right * b.aim.up - b.aim.right * a.aim.up
+  prove every halves: Int {
+    overshoot(a, b, halves) == halves * closing - gap * a.aim.up * b.aim.up
+  }
+
   if gap.sign() * closing.sign() <= 0 {
     fail mistake("{a.name} and {b.name} don't lean toward each other, so their arcs can't meet")
   }
 
   height = gap.mul_div(a.aim.up * b.aim.up, 2 * closing, :half_up) else panic("it's at most 10^18")
+  prove meet_at(a, b, height)
+  prove every other: Height {
+    if meet_at(a, b, other) { other == height }
+  }
+
   Height.of(height) else fail mistake(
     "{a.name} and {b.name} would meet at {height}mm, and a height must be from 1cm to 100m"
   )

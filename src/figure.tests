@@ -1,3 +1,4 @@
+import random
 import ./fields { Mistake }
 import ./launch { Shot, launch }
 import ./show { Jet, Position, aim_for }
@@ -40,4 +41,47 @@ test "the first drops of two arcs are within a centimeter of each other on the b
   })
 
   expect (places[0].0 - places[1].0).hypot(places[0].1 - places[1].1) < 10.0
+}
+
+// The nozzles have any tilts and delays, and stand up to `reach` mm from the middle. They may lean
+// the same way, or apart.
+test "two arcs meet on the beat wherever they can, and are refused where they can't" (seed: u64) {
+  var pick = random.new(seed)
+  for reach in [100, 3000, 30_000, 1_000_000] {
+    tilts = [pick.between(-80_000, 80_000), pick.between(-80_000, 80_000)]
+    var nozzles = List<Nozzle>()
+    for valve, tilt in tilts {
+      nozzles.push(Nozzle {
+        ..leaning(valve, pick.between(-reach, reach), 0),
+        aim: aim_for(tilt),
+        open_delay: pick.between(0, 2000),
+        close_delay: pick.between(0, 2000),
+      })
+    }
+
+    angles = tilts.map(tilt => (F64(tilt) / 1000.0).to_radians())
+    exact = F64(nozzles[1].x - nozzles[0].x) / (2.0 * (angles[0].tan() - angles[1].tan()))
+    parts = Figure.meet.parts(nozzles) catch _ {
+      expect not (10.0 <= exact <= 99_000.0)  // The aims' rounding can tip one that's near 100 m.
+      continue
+    }
+
+    beat = pick.between(0, 86_400_000)
+    var places = List<(F64, F64)>(), slack = 1.0
+    for i, part in parts {
+      jet = Jet { nozzle: part.nozzle, peak_at: beat, height: part.height, hold: 2001 }
+      shot = launch(jet, 100)
+      seconds = F64(beat - shot.open_at - nozzles[i].open_delay) / 1000.0
+      across = F64(shot.speed) * angles[i].sin()
+      upward = F64(shot.speed) * angles[i].cos()
+      expect (upward / 9810.0 - seconds).abs() < 0.00063
+      places.push((F64(nozzles[i].x) + across * seconds, (upward - 4905.0 * seconds) * seconds))
+
+      // Rounding costs half a millimeter of height, 1 mm/s of speed and half a millisecond.
+      height_error = 0.5 + upward / 9810.0
+      slack += height_error * (1.0 + 2.0 * angles[i].tan().abs()) + across.abs() * 0.00063
+    }
+
+    expect (places[0].0 - places[1].0).hypot(places[0].1 - places[1].1) < slack
+  }
 }
