@@ -1,5 +1,6 @@
 // These tests run the real main on a simulated machine.
 import server/scenarios { CommandResult, read_file, run_command, write_file }
+import ./gardens { Garden, Opening, gravity }
 
 const duet = """
   tempo 60
@@ -96,5 +97,57 @@ test "the example plays as README.md says" with scenarios {
       pump: busiest at 13.724 s, with 54.989 of 55.000 l/min
 
       """
+  })
+}
+
+// All that the command prints and saves for a show.
+data Output { report: Text, openings: List<Opening> }
+
+fn play(garden: Garden) -> Output {
+  write_file("garden", garden.text)
+  ran = run_command("garden --out out")
+  expect ran.exit_code == 0
+  Output { report: ran.stdout, openings: garden.openings(read_file("out/valves.csv") else "") }
+}
+
+test "the saved valves never ask the pump for more than it has" (seed: u64) with scenarios {
+  with_tool(() => {
+    garden = Garden(seed)
+    openings = play(garden).openings
+    for opening in openings {
+      beside = openings.filter(other => other.is_open(opening.open_at))
+      expect beside.sum(other => other.flow()) <= garden.flow
+      expect opening.speed * opening.speed / (2.0 * gravity) <= garden.head
+      expect opening.flow() <= opening.stated_flow < opening.flow() + 1.01
+    }
+  })
+}
+
+test "the saved valves throw each jet on its beat, as high as is reported" (seed: u64)
+    with scenarios {
+  with_tool(() => {
+    garden = Garden(seed)
+    output = play(garden)
+    var unclaimed = copy output.openings
+    for cue in garden.cues {
+      level = cue.level_in(output.report)
+      if level == 0 { continue }
+      expect level >= cue.floor
+      for jet in cue.jets {
+        opening = unclaimed.remove(
+          unclaimed.find_where(
+            each => (each.cue, each.nozzle.name, each.stated_peak)
+              == (cue.name, jet.nozzle.name, jet.peak_at)
+          ) else panic("a jet is missing, and wasn't reported")
+        )
+        peak_at = F64(opening.leaves_at()) + 1000.0 * opening.upward() / gravity
+        expect (peak_at - F64(jet.peak_at)).abs() < 0.61
+        expect (opening.upward() - (2.0 * gravity * jet.height * F64(level) / 100.0).sqrt()).abs()
+          < 1.01
+        expect opening.shut_at() - opening.leaves_at() == jet.hold
+      }
+    }
+
+    expect unclaimed.is_empty()
   })
 }
