@@ -60,6 +60,22 @@ fn Garden.add_cue(edit self, name: Str, edit pick: random.Rng) {
 
 pub fn Nozzle.flow(self, speed: F64) -> F64 { pi / 4.0 * @bore * @bore * speed * 0.06 }
 
+// The speed that leaves the nozzle, if the jet is to reach this percent of its height.
+pub fn Jet.speed(self, level: Int) -> F64 {
+  (2.0 * gravity * @height * F64(level) / 100.0).sqrt() / @nozzle.angle.cos()
+}
+
+// Whether the jet's valve would be open then, give or take the millisecond that times are rounded
+// to.
+pub fn Jet.may_be_open(self, level: Int, at: Int) -> Bool {
+  leaves_at = F64(@peak_at) - 1000.0 * @speed(level) * @nozzle.angle.cos() / gravity
+  leaves_at - F64(@nozzle.open_delay) - 1.0 < F64(at) < leaves_at + F64(@hold)
+}
+
+pub fn Cue.is_ahead_of(self, other: Cue) -> Bool {
+  @priority > other.priority or (@priority == other.priority and @line < other.line)
+}
+
 // An opening in the valve list, with its closing.
 pub data Opening {
   nozzle: Nozzle,

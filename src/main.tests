@@ -1,6 +1,6 @@
 // These tests run the real main on a simulated machine.
 import server/scenarios { CommandResult, read_file, run_command, write_file }
-import ./gardens { Garden, Opening, gravity }
+import ./gardens { Cue, Garden, Opening, between, gravity, in_thousandths }
 
 const duet = """
   tempo 60
@@ -149,5 +149,85 @@ test "the saved valves throw each jet on its beat, as high as is reported" (seed
     }
 
     expect unclaimed.is_empty()
+  })
+}
+
+// Fails the test unless the real water of this cue, at this level, would do what the reason says.
+// `ahead` is all that plays for the cues that it has to give way to.
+fn check_reason(garden: Garden, ahead: [Opening], cue: Cue, level: Int, reason: Str) {
+  if reason.ends_with(" would need more than the pump's head") {
+    nozzle = between(reason, "nozzle ", " ")
+    most = (2.0 * gravity * garden.head).sqrt()
+    expect cue.jets.any(jet => jet.nozzle.name == nozzle and jet.speed(level) + 1.01 > most)
+    return
+  }
+
+  at = in_thousandths(between(reason, " at ", " s"))
+  own = cue.jets.filter(jet => jet.may_be_open(level, at))
+  others = ahead.filter(opening => opening.is_open(at))
+  if reason.starts_with("nozzle ") {
+    nozzle = between(reason, "nozzle ", " would be busy with ")
+    needs = own.count(jet => jet.nozzle.name == nozzle)
+    if others.first_where(opening => opening.nozzle.name == nozzle) is some(rival) {
+      expect needs >= 1 and between(reason, " with ", " at ") == rival.cue
+    } else {
+      expect needs >= 2 and between(reason, " with ", " at ") == "another of its own jets"
+    }
+
+    return
+  }
+
+  // Each speed and each flow may have been rounded up by one unit.
+  demand = own.sum(jet => jet.nozzle.flow(jet.speed(level) + 1.01) + 1.01)
+    + others.sum(opening => opening.flow() + 1.01)
+  expect reason.starts_with("it would overload the pump at ")
+  expect own.size > 0 and demand > garden.flow
+  if others.is_empty() {
+    expect reason.ends_with(" s, by itself")
+  } else {
+    named = (reason.cut_text(" s, beside ").1 else "").split_text(", ").map(name => "{name}")
+    expect named.sorted() == Set.of(others.map(opening => opening.cue)).keys().sorted()
+  }
+}
+
+test "each reason in the report is true of the real water" (seed: u64) with scenarios {
+  with_tool(() => {
+    garden = Garden(seed)
+    output = play(garden)
+    for cue in garden.cues {
+      line = cue.line_in(output.report) else continue
+      level = cue.level_in(output.report)
+      (refused, attempt) = if level > 0 {
+        (level + 1, " to {level}%: any higher, ")
+      } else {
+        (cue.floor, if cue.floor < 100 { ": even at {cue.floor}%, " } else { ": " })
+      }
+
+      (label, some(reason)) = line.cut_text(" s){attempt}") else panic("the level is wrong")
+      expect in_thousandths(label.cut_text(", at ").1 else "") == cue.jets[0].peak_at
+
+      winners = garden.cues.filter(other => other.is_ahead_of(cue)).map(other => other.name)
+      ahead = output.openings.filter(opening => winners.has(opening.cue))
+      check_reason(garden, ahead, cue, refused, reason)
+    }
+  })
+}
+
+test "the report counts the cues, and then lists those that gave way by time" (seed: u64)
+    with scenarios {
+  with_tool(() => {
+    garden = Garden(seed)
+    report = play(garden).report
+    levels = garden.cues.map(cue => cue.level_in(report))
+    lowered = levels.count(level => 0 < level < 100)
+    lines = report.lines()
+    expect lines[0].ends_with(
+      ": {levels.count(level => level == 100)} in full, {lowered} lowered, {levels.count(level => level == 0)} dropped"
+    )
+
+    by_time =
+      garden.cues.sorted_by(cue => cue.jets[0].peak_at).filter_map(cue => cue.line_in(report))
+    expect lines[1..=by_time.size].map(line => "{line}") == by_time
+    expect lines[by_time.size + 1].starts_with("valves: ")
   })
 }
