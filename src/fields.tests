@@ -41,6 +41,18 @@ test "a value that can't be used says why" {
     .height() fails Mistake { .. }
 }
 
+test "a value just outside its range is refused" {
+  expect field(each("-1000.001m", "1000.001m")).position() fails Mistake { .. }
+  expect field(each("0.099mm", "100.0001mm")).bore() fails Mistake { .. }
+  expect field(each("9.9mm", "100.001m")).height() fails Mistake { .. }
+  expect field(each("-1ms", "60.001s")).delay() fails Mistake { .. }
+  expect field(each("0.0009l/min", "1000000.001l/min")).capacity() fails Mistake { .. }
+  expect field(each("0%", "100.1%")).level() fails Mistake { .. }
+  expect field(each("1.5", "-1000001", "1000001")).priority() fails Mistake { .. }
+  expect field(each("0.999", "1000.001")).tempo() fails Mistake { .. }
+  expect field("1442").beat(1000) fails Mistake { .. }
+}
+
 test "a field that's missing, repeated or left over is a mistake" {
   expect Fields(["a=1", "a=2"]) fails Mistake { message: "a= is given twice" }
   expect Fields(["a"]) fails Mistake { message: "expected key=value, but found a" }

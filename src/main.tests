@@ -72,6 +72,31 @@ test "a folder that can't be made exits with 3" with scenarios {
   with_tool(() => { expect run_command("duet --out duet").exit_code == 3 })
 }
 
+test "whatever fails, each file is whole, and the picture is never the newer one" with scenarios {
+  with_tool(() => {
+    write_file("solo", duet.replace("jet extra", "# jet extra"))
+    expect run_command("duet --out clean").exit_code == 0
+    expect run_command("solo --out out").exit_code == 0
+    (old_valves, old_picture) = saved_in("out")
+    (new_valves, new_picture) = saved_in("clean")
+    var ran = CommandResult {}
+    simulate(() => { ran = run_command("duet --out out") })
+
+    saved = saved_in("out")
+    if ran.exit_code == 0 {
+      expect saved == (new_valves, new_picture) and ran.stdout == duet_report
+    } else {
+      expect [(old_valves, old_picture), (new_valves, old_picture), (new_valves, new_picture)].has(
+        saved
+      )
+    }
+  })
+}
+
+fn saved_in(folder: Str) -> (Text, Text) {
+  (read_file("{folder}/valves.csv") else "", read_file("{folder}/show.svg") else "")
+}
+
 test "the animation is saved, and starts each jet when its water leaves" with scenarios {
   with_tool(() => {
     expect run_command("duet -o out").exit_code == 0
@@ -81,6 +106,43 @@ test "the animation is saved, and starts each jet when its water leaves" with sc
     // The animation starts at -1.58 s, so both of these first drops peak 1.58 s into it.
     expect svg.contains("begin='show.begin+0.580s' dur='2.000s'")
     expect svg.contains("begin='show.begin+1.080s' dur='1.000s'")
+  })
+}
+
+test "a show with no water still saves both files" with scenarios {
+  with_tool(() => {
+    write_file("dry", "pump flow=1l/min head=1m")
+    expect run_command("dry --out out").exit_code == 0
+    (valves, svg) = saved_in("out")
+    expect valves == "time_s,nozzle,action,speed_m_per_s,flow_l_per_min,cue,peak_s\n"
+    expect viewer.streams(svg).is_empty() and viewer.loop_length(svg) == 1500
+  })
+}
+
+test "a show at the ends of every range is saved" with scenarios {
+  with_tool(() => {
+    write_file(
+      "extreme",
+      """
+        tempo 1000
+        pump flow=1000000l/min head=100m
+        nozzle wide x=1000m bore=100mm tilt=80deg open=60s
+        nozzle fine x=-1000m bore=0.1mm
+        jet last nozzles=wide at=86400s height=100m hold=86400s floor=1% priority=-1000000
+        jet first nozzles=fine at=0s height=1cm hold=1ms priority=1000000
+        """,
+    )
+    expect run_command("extreme --out out").exit_code == 0
+    (valves, svg) = saved_in("out")
+    expect valves == """
+      time_s,nozzle,action,speed_m_per_s,flow_l_per_min,cue,peak_s
+      -0.045,fine,open,0.442,0.001,first,0.000
+      -0.044,fine,close,0.000,0.000,first,0.000
+      86339.218,wide,open,44.182,20820.279,last,86400.000
+      172739.218,wide,close,0.000,0.000,last,86400.000
+
+      """
+    expect viewer.streams(svg).size == 2
   })
 }
 
