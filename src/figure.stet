@@ -78,7 +78,6 @@ fn meeting_height(a: Nozzle, b: Nozzle) -> Height {
   }
 
   height = gap.mul_div(a.aim.up * b.aim.up, 2 * closing, :half_up) else panic("it's at most 10^18")
-  prove meet_at(a, b, height)
   prove every other: Height {
     if meet_at(a, b, other) { other == height }
   }

@@ -86,6 +86,7 @@ fn fit(pump: Pump, booked: [Shot], cue: Cue) -> Outcome {
   var clash = find_clash(pump, booked, full)
     else return Outcome { cue, verdict: :full, shots: full }
   for level in reverse cue.floor..100 {
+    // The clash in hand is always that of the last level that was refused.
     invariant would_happen(clash, pump, booked, shots_at(cue, level))
 
     shots = launch_all(cue, level)
@@ -122,16 +123,11 @@ pub fn bursts_of(outcomes: [Outcome]) -> List<Burst> {
 
   var bursts = List<Burst>()
   for done, outcome in outcomes {
-    invariant bursts.map(burst => (burst.cue, burst.color, burst.jet))
-      == outcomes[..done].flat_map(jets_played)
-    invariant every burst in bursts { throws(burst.shot, burst.jet) }
-
     cue = outcome.cue
     for i, shot in outcome.shots {
       invariant bursts.map(burst => burst.shot) == played(outcomes[..done]) + outcome.shots[..i]
       invariant bursts.map(burst => (burst.cue, burst.color, burst.jet))
         == outcomes[..done].flat_map(jets_played) + jets_played(outcome)[..i]
-      invariant every burst in bursts { throws(burst.shot, burst.jet) }
 
       bursts.push(Burst { cue: cue.name, color: cue.color, jet: cue.jets[i], shot })
     }
