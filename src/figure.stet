@@ -21,6 +21,10 @@ pub fn Figure.parts(self, nozzles: [Nozzle]) -> List<Part> {
       and meet_at(a.nozzle, b.nozzle, a.height)
   }
 
+  claim if fails and self is :meet and nozzles is [a, b] and a.valve != b.valve {
+    every height: Height { not meet_at(a, b, height) }
+  }
+
   match self {
     :jet(height) => together(nozzles, height)
     :wave(step, first, last) => {
