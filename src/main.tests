@@ -286,11 +286,11 @@ test "the report counts the cues, and then lists those that gave way by time" (s
     garden = Garden(seed)
     report = play(garden).report
     levels = garden.cues.map(cue => cue.level_in(report))
+    full = levels.count(level => level == 100)
     lowered = levels.count(level => 0 < level < 100)
+    dropped = levels.count(level => level == 0)
     lines = report.lines()
-    expect lines[0].ends_with(
-      ": {levels.count(level => level == 100)} in full, {lowered} lowered, {levels.count(level => level == 0)} dropped"
-    )
+    expect lines[0].ends_with(": {full} in full, {lowered} lowered, {dropped} dropped")
 
     by_time =
       garden.cues.sorted_by(cue => cue.jets[0].peak_at).filter_map(cue => cue.line_in(report))
