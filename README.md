@@ -67,19 +67,49 @@ it's dropped. NOTES.md lists what's assumed about the pump, the valves and the w
 
 ## What's proved, and what's only tested
 
-These are proved of the plan and its valve orders, for every show once it has been read:
+These are proved for every show, once its numbers have been read:
 
-- At no moment do the open valves demand more than the pump's flow, and no jet needs more than its
-  head. A jet's flow is never counted as less than its bore's area times its speed.
-- Every jet that plays, lowered or not, peaks within half a millisecond of its time, at the planned
-  share of its height (to the nearest mm/s of speed below), and runs for its `hold`.
-- Every cue gets one verdict. It plays at the highest percent that fits beside the cues ahead of it,
-  none of which is less important, and is dropped only if nothing down to its floor fits.
-- Every opening has exactly one closing, the orders are sorted by time, and a valve has shut before
-  it's opened again.
+- **The pump.** At no moment do the open valves demand more than the pump's flow, and no jet needs
+  more than its head. A jet's flow is its bore's area times its speed. It's never counted as less,
+  and never as more by over 1 ml/min and about a ten-millionth.
+- **The beat.** Every jet that plays, lowered or not, peaks within 0.61 ms of its time at the speed
+  that its valve is given, and runs for its `hold`. Its upward speed is within 1 mm/s of what the
+  planned share of its height needs.
+- **Who gives way.** Every cue gets one verdict. It plays at the highest percent that fits beside
+  the cues ahead of it, and is dropped only if nothing down to its floor fits. None of those is less
+  important, and equal cues keep their order.
+- **The report.** It has one line for each cue that was lowered or dropped, with the cue's name and
+  the percent that it was lowered to. The clash behind the line's reason would really happen, at
+  that valve and time, one percent higher or at a dropped cue's floor. Its rivals are just the cues
+  ahead that have that valve, or are drawing on the pump, at that time. If there are none, the cue
+  would have had the same clash in a show of its own. That the reason's words give that nozzle, time
+  and rivals is only tested.
+- **The valve list.** It has exactly one opening and one closing for each jet that plays, sorted by
+  time, and no other rows. Every column of a row is that jet's own. Each nozzle has a name and a
+  valve of its own, and has had its whole delay to shut before a row opens it again.
+- **Arcs that meet.** The height that's worked out for both is within half a millimeter of where
+  their peaks cross. One is found whenever two nozzles have such a height from 1 cm to 100 m.
+- **One plan.** The report, the valve list and the picture are all made from the same plan of the
+  show that was read. Nothing else is saved, and a run that succeeds has printed the whole report.
 
-These are only tested: reading the show file, including beats, units, tilts and the shapes of waves;
-that two arcs meet; that a flow isn't overestimated; that the first of two equal cues wins; the text
-of the report and of the CSV; and the animation. test/long_show.py runs an hour of 6,000 crowded
-cues, which takes about 3 seconds, and audits the saved valve list and the report with physics of
-its own. Nothing here has been tried on a real fountain.
+The proofs stop at the physics that NOTES.md assumes, and take a nozzle's direction as it's given,
+in millionths. They don't say that a run can't crash or fail. The ranges of a show's numbers, and
+that a `hold` outlasts its valve's `close`, are checked as the file is read.
+
+These are only tested:
+
+- Reading the show file: beats, units and their rounding, a tilt's sine and cosine, the shapes of
+  waves, that each jet gets its figure's time and height, that cues are listed as they're written,
+  and that a meet can't be lowered.
+- The report's wording and order, the line and time that it gives for a cue, and its totals.
+- That two arcs' real drops meet on the beat, at generated tilts, spacings and delays. Rounding
+  leaves them apart by a few millimeters, and by more if they're fast or lean far.
+- The animation. For generated shows with leaning nozzles and lowered jets, a test plays the saved
+  SVG's paths and timings beside the water that the saved valve list would throw. It follows the
+  first drop of each spray, and only keeps the others near it. No test runs a browser.
+- That both files are saved under their names, each whole through a kill, a power cut or a full disk.
+
+src/main.tests runs generated shows through the command, and checks the valve list, each reason and
+the picture with physics of its own. test/long_show.py runs an hour of 6,000 crowded cues, which
+takes about 3 seconds, and audits the saved valve list against the report's verdicts. Nothing here
+has been tried on a real fountain.
