@@ -48,6 +48,17 @@ test "a pump that's short by less than a unit of rounding is still too weak" {
     .contains("to 99%: any higher, it would overload the pump")
 }
 
+test "a valve that takes a fraction of a millisecond longer has still shut before the next opens" {
+  show = show_file.parse("""
+    pump flow=6l/min head=3m  # enough for one of these jets
+    nozzle a x=0m bore=5mm {each("close", "open")}=12.4ms
+    nozzle b x=1m bore=5mm
+    wave w nozzles=a,b at=1s step=500ms hold=500ms height=1m
+    """)
+  shots = plan(show.pump, show.cues)[0].shots
+  expect F64(shots[0].close_at) + 12.4 <= F64(shots[1].open_at)
+}
+
 test "a jet that's written as high as the pump's head plays in full" {
   expect report_on("""
     pump flow=9l/min head=2.1336m
