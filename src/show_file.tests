@@ -1,3 +1,5 @@
+import random
+
 const garden = """
   tempo 120
   pump flow=40l/min head=3m  # from the label
@@ -29,6 +31,30 @@ test "the pump and the nozzles are read, and a valve closes as fast as it opens 
     Nozzle { name: "a", valve: 0, x: -1000, bore: 5000, open_delay: 80, close_delay: 120 },
     Nozzle { name: "b", valve: 1, x: 1000, bore: 4000, open_delay: 60, close_delay: 60 },
   ]
+}
+
+// Writes a count of millionths with all six places that a show file allows.
+fn fine(millionths: Int) -> Text {
+  "{millionths / 1_000_000}.{(millionths % 1_000_000).zero_pad(6)}"
+}
+
+// The plan is proved safe for the numbers as they're read. This makes it safe for those that were
+// written. An opening delay has no safe side, since a valve counts from the order to open.
+test "no number is read in a way that would spare the pump or a valve" (seed: u64) {
+  var pick = random.new(seed)
+  flow = pick.between(1000, 900_000_000)
+  head = pick.between(10_000, 100_000_000)
+  bore = pick.between(100_000, 100_000_000)
+  delay = pick.between(0, 60_000_000)
+  show = parse("""
+    pump flow={fine(flow)}l/min head={fine(head)}m
+    nozzle a x=0m bore={fine(bore)}mm {each("close", "open", "open=1s close")}={fine(delay)}s
+    """)
+
+  expect flow - 1000 < 1000 * show.pump.flow <= flow
+  expect head - 1000 < 1000 * show.pump.head <= head
+  expect bore <= 1000 * show.nozzles[0].bore < bore + 1000
+  expect delay <= 1000 * show.nozzles[0].close_delay < delay + 1000
 }
 
 test "a file from Windows reads the same" {
