@@ -63,8 +63,14 @@ pub fn Field.tilt(self) -> Tilt {
   Tilt.of(@measure([unit("deg", 1000)])) else fail @wrong("must be from -80deg to 80deg")
 }
 
-pub fn Field.delay(self) -> Delay {
-  Delay.of(@measure([unit("ms", 1), unit("s", 1000)])) else fail @wrong("must be from 0s to 60s")
+pub fn Field.open_delay(self) -> Delay { @delay(:half_up) }
+
+// This rounds up, so that a valve is never taken to have shut while it's still closing.
+pub fn Field.close_delay(self) -> Delay { @delay(:up) }
+
+fn Field.delay(self, rounding: Round) -> Delay {
+  Delay.of(@measure([unit("ms", 1), unit("s", 1000)], rounding))
+    else fail @wrong("must be from 0s to 60s")
 }
 
 // This rounds down, so that the pump is never credited with more than it has.

@@ -5,7 +5,8 @@ test "each unit is converted" {
   expect field("-0.25m").position() == -250
   expect field(each("4.5mm", "0.45cm")).bore() == 4500
   expect field("-12.5deg").tilt() == -12_500
-  expect field(each("80ms", "0.08s")).delay() == 80
+  delay = field(each("80ms", "0.08s"))
+  expect delay.open_delay() == 80 and delay.close_delay() == 80
   expect field(each("60l/min", "3600l/h")).capacity() == 60_000
 }
 
@@ -45,7 +46,8 @@ test "a value just outside its range is refused" {
   expect field(each("-1000.001m", "1000.001m")).position() fails Mistake { .. }
   expect field(each("0.099mm", "100.0001mm")).bore() fails Mistake { .. }
   expect field(each("9.9mm", "100.001m")).height() fails Mistake { .. }
-  expect field(each("-1ms", "60.001s")).delay() fails Mistake { .. }
+  expect field(each("-1ms", "60.001s")).open_delay() fails Mistake { .. }
+  expect field(each("-0.1ms", "60.0001s")).close_delay() fails Mistake { .. }
   expect field(each("0.0009l/min", "1000000.001l/min")).capacity() fails Mistake { .. }
   expect field(each("0%", "100.1%")).level() fails Mistake { .. }
   expect field(each("1.5", "-1000001", "1000001")).priority() fails Mistake { .. }

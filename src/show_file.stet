@@ -83,8 +83,10 @@ fn Draft.add_nozzle(edit self, name: Str, take fields: Fields) {
   x = fields.required("x").position()
   bore = fields.required("bore").bore()
   tilt = fields.optional("tilt")?.tilt() else 0
-  open_delay = fields.optional("open")?.delay() else 0
-  close_delay = fields.optional("close")?.delay() else open_delay
+  open = fields.optional("open")
+  close = fields.optional("close") else open
+  open_delay = open?.open_delay() else 0
+  close_delay = close?.close_delay() else 0
   fields.finish()
 
   valve = @nozzles.size
