@@ -68,6 +68,25 @@ test "a jet that's written as high as the pump's head plays in full" {
     .starts_with("1 cue: 1 in full")
 }
 
+test "a jet that ends just as the next begins isn't in its way" {
+  (tempo, flow, cue) = each(
+    (90, 6, "wave w nozzles=a,b,c beat=1 step=1beat hold=1beat"),
+    (90, 6, "jet j nozzles=a beat=1,2,3,4 hold=1beat"),
+    (144, 16, "wave w nozzles=a,b,c,a,b beat=1.25 step=0.5beats hold=1.5beats"),
+  )
+
+  // The pump has just enough for the jets that run together.
+  expect report_on("""
+    tempo {tempo}
+    pump flow={flow}l/min head=3m
+    nozzle a x=0m bore=5mm
+    nozzle b x=1m bore=5mm
+    nozzle c x=2m bore=5mm
+    {cue} height=1m
+    """)
+    .contains(" 0 lowered, 0 dropped")
+}
+
 test "an empty show has a report too" {
   expect report_on("pump flow=1l/min head=1m")
     == "0 cues: 0 in full, 0 lowered, 0 dropped\nvalves: none opens\n"
