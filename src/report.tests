@@ -1,3 +1,4 @@
+import random
 import ./plan { plan }
 import ./show_file
 
@@ -85,6 +86,40 @@ test "a jet that ends just as the next begins isn't in its way" {
     {cue} height=1m
     """)
     .contains(" 0 lowered, 0 dropped")
+}
+
+// Some nozzles take turns, and each jet runs until its nozzle's next one, which uses all the pump.
+// A wave throws the first jets, and cues of their own the rest. The counts are in eighths of a
+// beat.
+fn relay(tempo: Int, nozzles: Int, start: Int, step: Int, in_wave: Int) -> Text {
+  var text = "tempo {thousandths(tempo)}\npump flow={thousandths(5218 * nozzles)}l/min head=1m\n"
+  for i in 0..nozzles { text.add("nozzle n{i} x={i}m bore=5mm close=5ms\n") }
+
+  shape = "height=1m hold={beats(step * nozzles)}beats"
+  turns = List.filled_by(in_wave, i => "n{i % nozzles}").join(",")
+  text.add("wave w nozzles={turns} beat={beats(8 + start)} step={beats(step)}beats {shape}\n")
+  for i in in_wave..in_wave + 4 {
+    text.add("jet j nozzles=n{i % nozzles} beat={beats(8 + start + step * i)} {shape}\n")
+  }
+
+  text
+}
+
+fn beats(eighths: Int) -> Text { thousandths(125 * eighths) }
+
+test "a show that fits as it's written plays in full and on its beats, at any tempo" (seed: u64) {
+  var pick = random.new(seed)
+  for tempo in List.filled_by(160, i => 1000 * (40 + i)) + [pick.between(1000, 1_000_000)] {
+    (nozzles, start, step) = (pick.between(1, 4), pick.below(4000), pick.between(1, 16))
+    show = show_file.parse(relay(tempo, nozzles, start, step, in_wave: pick.between(2, 20)))
+    expect plan(show.pump, show.cues).all(outcome => outcome.verdict is :full)
+
+    eighth_ms = 7_500_000.0 / F64(tempo)
+    for i, jet in show.cues.flat_map(cue => cue.jets) {
+      expect (F64(jet.peak_at) - F64(start + step * i) * eighth_ms).abs() < 0.501
+      expect (F64(jet.hold) - F64(step * nozzles) * eighth_ms).abs() < 1.0
+    }
+  }
 }
 
 test "an empty show has a report too" {
