@@ -27,7 +27,8 @@
 - Rounding never favors the pump. Its flow goes down to a whole ml/min and its head to a whole mm,
   while a jet's flow goes up to a whole ml/min and a bore to a whole micrometer. A jet's height goes
   down as the head does.
-- Times are rounded to the nearest millisecond, except that a valve's closing delay goes up.
+- Times are rounded to the nearest millisecond, except that a valve's closing delay goes up, and a
+  `hold` goes down, so that a jet can end just as the next one of its height begins.
 - A cue that asks for more than the pump can give by itself, or needs a valve that's still busy, is
   lowered or dropped like one that competes for flow. It isn't a mistake in the show file.
 - The report lists cues by time. Its reason is what went wrong at the last level that was refused.

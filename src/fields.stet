@@ -97,24 +97,25 @@ pub fn Field.tempo(self) -> Tempo {
   Tempo.of(@measure([unit("", 1000)])) else fail @wrong("must be from 1 to 1000")
 }
 
-// A time of up to a day in microseconds, so that a wave's steps can add up before they're rounded.
-pub type Micros = Int where 0 <= it <= 86_400_000_000
+// A time of up to a day in nanoseconds, so that a wave's steps can add up before they're rounded.
+// It's rounded up, so that a time on a half millisecond goes the same way whatever added up to it.
+pub type Nanos = Int where 0 <= it <= 86_400_000_000_000
 
 // Reads a time such as `250ms` or `1.5s`.
-pub fn Field.time(self) -> Micros { @micros([unit("s", 1_000_000), unit("ms", 1000)]) }
+pub fn Field.time(self) -> Nanos { @nanos([unit("s", 1_000_000_000), unit("ms", 1_000_000)]) }
 
 // Reads a time, or a number of beats such as `2beats`.
-pub fn Field.duration(self, tempo: Tempo?) -> Micros {
+pub fn Field.duration(self, tempo: Tempo?) -> Nanos {
   if not @value.contains("beat") { return @time() }
-  @micros([@beat_unit("beat", tempo), @beat_unit("beats", tempo)])
+  @nanos([@beat_unit("beat", tempo), @beat_unit("beats", tempo)])
 }
 
 // Reads a beat's number, such as `4.5`, as its time. The music starts on beat 1.
-pub fn Field.beat(self, tempo: Tempo?) -> Micros {
+pub fn Field.beat(self, tempo: Tempo?) -> Nanos {
   beat = @beat_unit("", tempo)
   (number, _) = @number_and_unit([beat])
   if number < 1 { fail @wrong("is before beat 1") }
-  Micros.of(@convert(number - 1, beat, :half_up)) else fail @wrong("is over 24 hours into the show")
+  Nanos.of(@convert(number - 1, beat, :up)) else fail @wrong("is over 24 hours into the show")
 }
 
 type Number = Decimal(6)
@@ -125,15 +126,15 @@ data Unit { suffix: Text, worth: Int, per: Int }
 fn unit(suffix: Str, worth: Int, per: Int = 1) -> Unit { Unit { suffix, worth, per } }
 
 fn Field.beat_unit(self, suffix: Str, tempo: Tempo?) -> Unit {
-  unit(suffix, 60_000_000_000, per: tempo else fail @wrong("needs a tempo line above it"))
+  unit(suffix, 60_000_000_000_000, per: tempo else fail @wrong("needs a tempo line above it"))
 }
 
 fn Field.millimeters(self, rounding: Round) -> Int {
   @measure([unit("m", 1000), unit("cm", 10), unit("mm", 1)], rounding)
 }
 
-fn Field.micros(self, units: [Unit]) -> Micros {
-  Micros.of(@measure(units)) else fail @wrong("must be from 0s to 24 hours")
+fn Field.nanos(self, units: [Unit]) -> Nanos {
+  Nanos.of(@measure(units, :up)) else fail @wrong("must be from 0s to 24 hours")
 }
 
 fn Field.measure(self, units: [Unit], rounding: Round = :half_up) -> Int {

@@ -21,9 +21,9 @@ test "a head or a height is rounded down, and a bore up" {
 }
 
 test "beats follow the tempo, and beat 1 is the start" {
-  expect field(each("1.5beats", "1.5beat", "750ms", "0.75s")).duration(120_000) == 750_000
+  expect field(each("1.5beats", "1.5beat", "750ms", "0.75s")).duration(120_000) == 750_000_000
   expect field("1").beat(90_000) == 0
-  expect field("3001").beat(90_000) == 2_000_000_000
+  expect field("3001").beat(90_000) == 2_000_000_000_000
 }
 
 test "a value that can't be used says why" {

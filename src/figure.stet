@@ -1,13 +1,13 @@
 // The shapes that a cue can make, and what each asks of its nozzles.
-import ./fields { Micros, mistake }
+import ./fields { Nanos, mistake }
 import ./show { Height, Nozzle }
 
 pub type Figure =
-  | jet(Height)                                      // The nozzles all peak together.
-  | wave(step: Micros, first: Height, last: Height)  // They peak one after another.
-  | meet                                             // Two arcs peak at the same point.
+  | jet(Height)                                     // The nozzles all peak together.
+  | wave(step: Nanos, first: Height, last: Height)  // They peak one after another.
+  | meet                                            // Two arcs peak at the same point.
 
-// One nozzle's part in a figure. It peaks this many microseconds after the cue's moment.
+// One nozzle's part in a figure. It peaks this many nanoseconds after the cue's moment.
 pub data Part { nozzle: Nozzle, after: Int, height: Height }
 
 pub fn Figure.parts(self, nozzles: [Nozzle]) -> List<Part> {
@@ -29,6 +29,10 @@ pub fn Figure.parts(self, nozzles: [Nozzle]) -> List<Part> {
     :jet(height) => together(nozzles, height)
     :wave(step, first, last) => {
       if nozzles.size < 2 { fail mistake("a wave needs at least two nozzles") }
+      if Nanos.of(i128(step) * (nozzles.size - 1)) is none {
+        fail mistake("the cue runs past 24 hours")
+      }
+
       List.filled_by(nozzles.size, i => Part {
         nozzle: nozzles[i],
         after: step * i,

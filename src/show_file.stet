@@ -1,13 +1,14 @@
 // Reads a show file. README.md describes the format.
 import unicode
-import ./fields { Field, Fields, Micros, mistake }
+import ./fields { Field, Fields, Nanos, mistake }
 import ./figure { Figure, Part }
 import ./show {
   Cue, Jet, Nozzle, Pump, Show, Tempo, Time, aim_for, are_distinct, is_listed, is_wired,
 }
 
+const nanos_per_ms = 1_000_000
 const default_floor = 50
-const default_hold = 500_000  // microseconds
+const default_hold = 500 * nanos_per_ms
 
 // `line` is none if the trouble is with the file as a whole.
 pub data InvalidShow { line: Size?, message: Text }
@@ -138,7 +139,7 @@ fn Draft.nozzle(self, field: Field) -> Nozzle {
   @nozzles.get(field.value) else fail mistake("no nozzle named {field.value} is listed above")
 }
 
-fn Draft.moments(self, edit fields: Fields) -> List<Micros> {
+fn Draft.moments(self, edit fields: Fields) -> List<Nanos> {
   match (fields.optional("beat"), fields.optional("at")) {
     (some(beats), none) => beats.items().map(item => item.beat(@tempo))
     (none, some(times)) => times.items().map(item => item.time())
@@ -146,12 +147,15 @@ fn Draft.moments(self, edit fields: Fields) -> List<Micros> {
   }
 }
 
-fn jet(part: Part, moment: Micros, hold_micros: Micros) -> Jet {
+fn jet(part: Part, moment: Nanos, hold_nanos: Nanos) -> Jet {
   claim if succeeds { result.nozzle == part.nozzle }
 
   nozzle = part.nozzle
   peak_at = Time.of(nearest_ms(moment + part.after)) else fail mistake("the cue runs past 24 hours")
-  hold = nearest_ms(hold_micros)
+
+  // The gap between two peaks may be rounded down, so a hold has to be, or it could run into a jet
+  // that was written to follow it.
+  hold = hold_nanos / nanos_per_ms
   if hold <= nozzle.close_delay {
     fail mistake(
       "a hold of {hold}ms is too short, since {nozzle.name} takes {nozzle.close_delay}ms to close"
@@ -161,4 +165,4 @@ fn jet(part: Part, moment: Micros, hold_micros: Micros) -> Jet {
   Jet { nozzle, peak_at, height: part.height, hold }
 }
 
-fn nearest_ms(micros: Int) -> Int { (micros + 500) / 1000 }
+fn nearest_ms(nanos: Int) -> Int { (nanos + nanos_per_ms / 2) / nanos_per_ms }

@@ -86,6 +86,11 @@ test "a wave's steps add up without drifting off the beat" {
     == [("a", 0, 1000), ("b", 667, 2000), ("a", 1333, 3000), ("b", 2000, 4000)]
 }
 
+test "a wave whose steps are too long to add up is refused" {
+  expect refusal("wave w nozzles={"a,".repeat(110_000)}b at=0s step=86400s height=1m")
+    == "the cue runs past 24 hours"
+}
+
 test "a meet finds its own height, and is never lowered" {
   cue = cues("nozzle c x=-3m bore=5mm tilt=45deg\nmeet m nozzles=c,b beat=2")[0]
   expect peaks(cue) == [("c", 500, 2000), ("b", 500, 2000)]
