@@ -12,6 +12,8 @@ const duet = """
   jet star nozzles=a beat=1 height=4.905m hold=2beats priority=1
   """
 
+const solo = duet.replace("jet extra", "# jet extra")
+
 const duet_report = """
   2 cues: 1 in full, 1 lowered, 0 dropped
   lowered extra (line 5, at 0.000 s) to 25%: any higher, it would overload the pump at -0.510 s, beside star
@@ -74,7 +76,7 @@ test "a folder that can't be made exits with 3" with scenarios {
 
 test "whatever fails, each file is whole, and the picture is never the newer one" with scenarios {
   with_tool(() => {
-    write_file("solo", duet.replace("jet extra", "# jet extra"))
+    write_file("solo", solo)
     expect run_command("duet --out clean").exit_code == 0
     expect run_command("solo --out out").exit_code == 0
     (old_valves, old_picture) = saved_in("out")
@@ -90,6 +92,19 @@ test "whatever fails, each file is whole, and the picture is never the newer one
         saved
       )
     }
+  })
+}
+
+test "a disk with no room for the picture doesn't leave the last show's" with scenarios {
+  with_tool(() => {
+    write_file("solo", solo)
+    expect run_command("solo --out out").exit_code == 0
+    (old_valves, old_picture) = saved_in("out")
+    scenarios.main_host().edit_disk(disk => { disk.free_bytes = 2000 })
+    expect run_command("duet --out out").exit_code == 3
+
+    (valves, svg) = saved_in("out")
+    expect valves == old_valves or svg != old_picture
   })
 }
 
