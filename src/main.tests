@@ -74,7 +74,7 @@ test "a folder that can't be made exits with 3" with scenarios {
   with_tool(() => { expect run_command("duet --out duet").exit_code == 3 })
 }
 
-test "whatever fails, each file is whole, and the picture is never the newer one" with scenarios {
+test "whatever fails, each file is whole, and no picture shows another valve list" with scenarios {
   with_tool(() => {
     write_file("solo", solo)
     expect run_command("duet --out clean").exit_code == 0
@@ -88,9 +88,8 @@ test "whatever fails, each file is whole, and the picture is never the newer one
     if ran.exit_code == 0 {
       expect saved == (new_valves, new_picture) and ran.stdout == duet_report
     } else {
-      expect [(old_valves, old_picture), (new_valves, old_picture), (new_valves, new_picture)].has(
-        saved
-      )
+      expect saved.0 == old_valves or saved.0 == new_valves
+      expect [(old_valves, old_picture), (new_valves, new_picture)].has(saved) or is_notice(saved.1)
     }
   })
 }
@@ -106,6 +105,14 @@ test "a disk with no room for the picture doesn't leave the last show's" with sc
     (valves, svg) = saved_in("out")
     expect valves == old_valves or svg != old_picture
   })
+}
+
+// Whether this is a whole picture that shows no water, and says why.
+fn is_notice(svg: Str) -> Bool {
+  svg.starts_with("<svg xmlns=")
+    and svg.ends_with("</svg>\n")
+    and svg.contains("hasn't finished")
+    and not svg.contains("<animate")
 }
 
 fn saved_in(folder: Str) -> (Text, Text) {
