@@ -33,7 +33,7 @@
   lowered or dropped like one that competes for flow. It isn't a mistake in the show file.
 - The report lists cues by time. Its reason is what went wrong at the last level that was refused.
 - A closing comes before an opening in the same millisecond.
-- `--out` makes its folder and replaces the two files in it, each one whole, the valve list first.
-  It refuses if either of them is the show file. If saving fails, no report is printed, and a new
-  valve list may be left beside an old picture.
+- `--out` makes its folder and replaces the two files in it, each one whole. It refuses if either of
+  them is the show file. If saving fails, the valve list is the old one or the new one, and the
+  picture is either that list's own or a notice that saving hasn't finished.
 - The animation repeats. Drops scatter a little for looks, and the same show always draws the same.

@@ -43,6 +43,8 @@ fn run(options: Options) {
       and io.printed() == report(parsed, plan(parsed.pump, parsed.cues)).bytes
   }
 
+  claim if succeeds and options.out is not none { save returned _ }
+
   text = io.read_text(options.show.path()) catch e { fail Failure.read_failed("{e}") }
   show = show_file.parse(text) catch e {
     place = if e.line is some(line) { "line {line}: " } else { "" }
@@ -67,7 +69,17 @@ fn save(folder: Path, source: Path, show: Show, outcomes: [Outcome]) {
   proved require is_wired(show)
   claim never uses files except [files.read, io.make_folders, io.save]
   claim before io.save(_, bytes, _) {
-    bytes == valve_list(bursts_of(outcomes)).bytes or bytes == picture.draw(show, outcomes).bytes
+    bytes == valve_list(bursts_of(outcomes)).bytes
+      or bytes == picture.draw(show, outcomes).bytes
+      or bytes == picture.unfinished.bytes
+  }
+
+  claim if succeeds {
+    any io.save(_, bytes, _) returned _ { bytes == valve_list(bursts_of(outcomes)).bytes }
+  }
+
+  claim if succeeds {
+    any io.save(_, bytes, _) returned _ { bytes == picture.draw(show, outcomes).bytes }
   }
 
   valves: Path = "{folder}/valves.csv"
@@ -79,6 +91,9 @@ fn save(folder: Path, source: Path, show: Show, outcomes: [Outcome]) {
 
   bursts = bursts_of(outcomes)
   prove every burst in bursts { is_listed(burst.jet.nozzle, show.nozzles) }
+
+  // The old picture goes first, so that no failure can leave it beside the new valve list.
+  io.save(animation, picture.unfinished)
   io.save(valves, valve_list(bursts))
   io.save(animation, picture.draw(show, outcomes))
 }

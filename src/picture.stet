@@ -10,6 +10,14 @@ import ./water
 
 const garden: Html = embed "garden.html"
 
+// This holds the picture's place while the valve list is replaced.
+pub const unfinished = """
+  <svg xmlns="http://www.w3.org/2000/svg" viewBox="0 0 600 60" font-family="sans-serif">
+  <text x="20" y="36">Saving this show hasn't finished. If it failed, run fountain again.</text>
+  </svg>
+
+  """
+
 pub fn draw(show: Show, outcomes: [Outcome]) -> Text {
   proved require every outcome in outcomes { is_paired(outcome) }
 
