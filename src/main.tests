@@ -107,6 +107,13 @@ test "a disk with no room for the picture doesn't leave the last show's" with sc
   })
 }
 
+test "two runs that save in one folder leave both files from the same show" with scenarios {
+  with_tool(() => {
+    write_file("solo", solo)
+    scenarios.check_concurrent("duet --out out", "solo --out out")
+  })
+}
+
 // Whether this is a whole picture that shows no water, and says why.
 fn is_notice(svg: Str) -> Bool {
   svg.starts_with("<svg xmlns=")
