@@ -35,5 +35,6 @@
 - A closing comes before an opening in the same millisecond.
 - `--out` makes its folder and replaces the two files in it, each one whole. It refuses if either of
   them is the show file. If saving fails, the valve list is the old one or the new one, and the
-  picture is either that list's own or a notice that saving hasn't finished.
+  picture is either that list's own or a notice that saving hasn't finished. Runs that save in one
+  folder take turns.
 - The animation repeats. Drops scatter a little for looks, and the same show always draws the same.

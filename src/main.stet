@@ -67,7 +67,7 @@ fn save(folder: Path, source: Path, show: Show, outcomes: [Outcome]) {
   proved require is_safe(show.pump, played(outcomes))
   proved require every outcome in outcomes { is_paired(outcome) and show.cues.has(outcome.cue) }
   proved require is_wired(show)
-  claim never uses files except [files.read, io.make_folders, io.save]
+  claim never uses files except [files.read, io.make_folders, io.lock, io.save]
   claim before io.save(_, bytes, _) {
     bytes == valve_list(bursts_of(outcomes)).bytes
       or bytes == picture.draw(show, outcomes).bytes
@@ -85,6 +85,7 @@ fn save(folder: Path, source: Path, show: Show, outcomes: [Outcome]) {
   valves: Path = "{folder}/valves.csv"
   animation: Path = "{folder}/show.svg"
   io.make_folders(folder)
+  _lock = io.lock("{folder}/")  // Runs take turns, so both files come from the same one.
   if io.is_same_file(source, valves) or io.is_same_file(source, animation) {
     fail WouldOverwriteShow {}
   }
