@@ -120,6 +120,7 @@ test refusal {
   "jet j nozzles=a beat=1 height=1m hold=120ms" => "a hold of 120ms is too short, since a takes 120ms to close"
   "wave w nozzles=a beat=1 step=1s height=1m"   => "a wave needs at least two nozzles"
   "wave w nozzles=a,b beat=2 step=86400s height=1m" => "the cue runs past 24 hours"
+  "wave w nozzles=a,b at=1s step=1s height=1m...2m" => "height=1m...2m has too many dots: write a range as 1m..2m or 1m..0.2m"
   "meet m nozzles=a beat=1"                     => "a meet needs exactly two nozzles"
   "meet m nozzles=a,b beat=1"                   => "a and b don't lean toward each other, so their arcs can't meet"
   "meet m nozzles=a,b beat=1 floor=50%"         => "floor=50% doesn't belong on this line"
