@@ -86,6 +86,17 @@ test "a wave's steps add up without drifting off the beat" {
     == [("a", 0, 1000), ("b", 667, 2000), ("a", 1333, 3000), ("b", 2000, 4000)]
 }
 
+test "however a range is mistyped, it's never read as other heights" {
+  heights = [("1m", 1000), ("2.5m", 2500), ("0.5m", 500), ("80cm", 800), ("25m", 25_000)]
+  (first, last) = (each(heights), each(heights))
+  wave = "wave w nozzles=a,b at=0s step=1s height="
+  expect peaks(cues("{wave}{first.0}..{last.0}")[0]) == [("a", 0, first.1), ("b", 1000, last.1)]
+
+  for slip in ["", ".", "...", "....", "…", "-", ",", "..-", ".. ", " ..", "..1m.."] {
+    expect cues("{wave}{first.0}{slip}{last.0}") fails InvalidShow { .. }
+  }
+}
+
 test "a wave whose steps are too long to add up is refused" {
   expect refusal("wave w nozzles={"a,".repeat(110_000)}b at=0s step=86400s height=1m")
     == "the cue runs past 24 hours"
