@@ -29,6 +29,7 @@
   down as the head does.
 - Times are rounded to the nearest millisecond, except that a valve's closing delay goes up, and a
   `hold` goes down, so that a jet can end just as the next one of its height begins.
+- A range with three dots is refused, since `1m...2m` could end at 2 m or at 0.2 m.
 - A cue that asks for more than the pump can give by itself, or needs a valve that's still busy, is
   lowered or dropped like one that competes for flow. It isn't a mistake in the show file.
 - The report lists cues by time. Its reason is what went wrong at the last level that was refused.

@@ -122,6 +122,10 @@ fn Draft.figure(self, kind: CueKind, edit fields: Fields) -> Figure {
     :jet => :jet(fields.required("height").height())
     :wave => {
       heights = fields.required("height")
+      if heights.value.contains("...") {
+        fail heights.wrong("has too many dots: write a range as 1m..2m or 1m..0.2m")
+      }
+
       (first, last) = heights.value.cut_text("..")
       :wave(
         fields.required("step").duration(@tempo),
