@@ -9,6 +9,14 @@
 - **Who wins between equally important cues?** The one that's written first.
 - **Can two arcs that meet be lowered?** No. Their tilts are fixed, so lower arcs would peak apart.
   They play in full or are dropped.
+- **Does a valve draw water while it's opening?** It's taken to, so a cue can give way over a
+  handover that only overlaps by an `open` delay. Counting from when it has opened would fit more.
+- **Should a run that can't save still print its report?** It doesn't, even if the new valve list was
+  saved. It exits with 3 and says what failed.
+- **How long can a show be?** It's built for a song or an hour. Planning time grows with the square
+  of the cues: about 2 s for 6,000 crowded ones, and 45 s for 24,000.
+- **Which letters can a name have?** Any but combining marks, which rules out most Hindi and Thai
+  words, and an accent that's typed apart from its letter.
 
 ## Rules that must always hold
 
@@ -29,6 +37,7 @@
   down as the head does.
 - Times are rounded to the nearest millisecond, except that a valve's closing delay goes up, and a
   `hold` goes down, so that a jet can end just as the next one of its height begins.
+- A show file is UTF-8, and its lines end with LF or CR LF. A CR by itself doesn't end a comment.
 - A range with three dots is refused, since `1m...2m` could end at 2 m or at 0.2 m.
 - A cue that asks for more than the pump can give by itself, or needs a valve that's still busy, is
   lowered or dropped like one that competes for flow. It isn't a mistake in the show file.

@@ -14,7 +14,7 @@ timed valve list and an animated SVG, and tells you which cues had to give way.
     pump: busiest at 13.724 s, with 54.989 of 55.000 l/min
 
 Open evening/show.svg in a browser to watch it. The strip under the pond shows each cue's fate and
-the pump's load. The file takes about 8 KB for each opening, so a song plays well, but an hour of
+the pump's load. The file takes about 10 KB for each opening, so a song plays well, but an hour of
 busy water is too much for a browser.
 
 evening/valves.csv has the orders for your controller. Times count from the music's first beat, so
@@ -90,24 +90,28 @@ These are proved for every show, once its numbers have been read:
 - **Arcs that meet.** The height that's worked out for both is within half a millimeter of where
   their peaks cross. One is found whenever two nozzles have such a height from 1 cm to 100 m.
 - **One plan.** The report, the valve list and the picture are all made from the same plan of the
-  show that was read. Nothing else is saved, and a run that succeeds has printed the whole report.
+  show that was read. Nothing else is saved, but for a notice that holds the picture's place
+  meanwhile. A run that succeeds has printed the whole report, and with `--out` has saved both.
 
 The proofs stop at the physics that NOTES.md assumes, and take a nozzle's direction as it's given,
 in millionths. They don't say that a run can't crash or fail. The ranges of a show's numbers, and
-that a `hold` outlasts its valve's `close`, are checked as the file is read.
+that a `hold` outlasts its valve's `close`, are checked as the file is read. Reading rounds a beat
+and an `open` delay to the millisecond, and each can move a real peak by half of one more.
 
 These are only tested:
 
 - Reading the show file: beats, units and their rounding, a tilt's sine and cosine, the shapes of
   waves, that each jet gets its figure's time and height, that cues are listed as they're written,
   and that a meet can't be lowered.
+- That rounding never spares the pump, and doesn't make equal jets clash when one follows another.
 - The report's wording and order, the line and time that it gives for a cue, and its totals.
 - That two arcs' real drops meet on the beat, at generated tilts, spacings and delays. Rounding
   leaves them apart by a few millimeters, and by more if they're fast or lean far.
 - The animation. For generated shows with leaning nozzles and lowered jets, a test plays the saved
   SVG's paths and timings beside the water that the saved valve list would throw. It follows the
   first drop of each spray, and only keeps the others near it. No test runs a browser.
-- That both files are saved under their names, each whole through a kill, a power cut or a full disk.
+- That both files are saved under their names, each whole through a kill, a power cut or a full disk,
+  and that neither those nor a second run leaves a picture beside another show's valve list.
 
 src/main.tests runs generated shows through the command, and checks the valve list, each reason and
 the picture with physics of its own. test/long_show.py runs an hour of 6,000 crowded cues, which
