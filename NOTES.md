@@ -2,35 +2,29 @@
 
 ## Open questions about the spec
 
-- **Can the valves set a speed?** The spec has the command compute speeds and lower cues, so each
-  valve is taken to be a proportional one. Every opening in the valve list gives its speed and flow.
-- **What does "pump capacity" mean?** A real pump gives less flow as the pressure rises. Here it has
-  one flow and one head, and is taken to supply both at once, so use one point of its curve.
-- **Who wins between equally important cues?** The one that's written first.
-- **Can two arcs that meet be lowered?** No. Their tilts are fixed, so lower arcs would peak apart.
-  They play in full or are dropped.
-- **Does a valve draw water while it's opening?** It's taken to, so a cue can give way over a
-  handover that only overlaps by an `open` delay. Counting from when it has opened would fit more.
-- **Should a run that can't save still print its report?** It doesn't, even if the new valve list was
-  saved. It exits with 3 and says what failed.
-- **How long can a show be?** It's built for a song or an hour. Planning time grows with the square
-  of the cues: about 2 s for 6,000 crowded ones, and 45 s for 24,000.
-- **Which letters can a name have?** Any but combining marks, which rules out most Hindi and Thai
-  words, and an accent that's typed apart from its letter.
+None.
 
 ## Rules that must always hold
 
-1. My open valves never demand more flow or more pressure than my pump supplies.
-2. Every jet that plays peaks on its beat, even if it was lowered.
-3. A cue never gives way to a less important one, and is lowered no further than it has to be.
-4. I'm told about every cue that was lowered or dropped, and why.
+1. My open valves never demand more flow or more pressure than my pump supplies, even as a split
+   cue changes level.
+2. Every jet that plays peaks on its beat, even if it was lowered. So does every stretch.
+3. A cue never gives way to a less important one, and is lowered no further than it has to be. A
+   split cue is lowered or paused only in the pieces that don't fit beside the cues ahead.
+4. I'm told about every cue that was lowered or dropped, and every dip and pause, and why.
 5. Every valve opening has exactly one closing, and a valve has shut before it's opened again.
 6. The animation shows what the valve list would do.
 
 ## Other rules
 
+- Each valve is a proportional one, so every opening in the valve list gives its speed and flow.
+- The pump has one flow and one head, and supplies both at once, so use one point of its curve.
+- Of two equally important cues, the one that's written first wins.
+- Two arcs that meet are never lowered, since they would peak apart. They play in full or are
+  dropped, or paused if they're split.
 - A valve counts against the pump from the order to open until it has finished closing, so a valve
-  that opens sooner than its stated delay can't overload the pump.
+  that opens sooner than its stated delay can't overload the pump. A cue can give way over a
+  handover that only overlaps by an `open` delay.
 - Water flies without air drag, under a gravity of 9.81 m/s², and every nozzle is at pond level.
 - Rounding never favors the pump. Its flow goes down to a whole ml/min and its head to a whole mm,
   while a jet's flow goes up to a whole ml/min and a bore to a whole micrometer. A jet's height goes
@@ -38,6 +32,10 @@
 - Times are rounded to the nearest millisecond, except that a valve's closing delay goes up, and a
   `hold` goes down, so that a jet can end just as the next one of its height begins.
 - A show file is UTF-8, and its lines end with LF or CR LF. A CR by itself doesn't end a comment.
+- A name can have any letters but combining marks, which rules out most Hindi and Thai words, and an
+  accent that's typed apart from its letter.
+- A show is meant to last a song or an hour. Planning time grows with the square of the cues: about
+  2 s for 6,000 crowded ones, and 45 s for 24,000. Each piece of a split cue counts as a cue.
 - A range with three dots is refused, since `1m...2m` could end at 2 m or at 0.2 m.
 - A cue that asks for more than the pump can give by itself, or needs a valve that's still busy, is
   lowered or dropped like one that competes for flow. It isn't a mistake in the show file.
@@ -47,4 +45,27 @@
   them is the show file. If saving fails, the valve list is the old one or the new one, and the
   picture is either that list's own or a notice that saving hasn't finished. Runs that save in one
   folder take turns.
+- A run that can't save prints no report, even if the new valve list was saved. It exits with 3 and
+  says what failed.
 - The animation repeats. Drops scatter a little for looks, and the same show always draws the same.
+
+### Split cues
+
+- A jet or a meet with `split` is cut into as many whole pieces as fit in its hold, and at least
+  one. They're counted from the numbers as written, before any rounding. The last takes the rest.
+- Each piece's peak is rounded by itself, and the hold ends where it would without `split`. If that
+  rounding leaves the last piece no longer than a valve's `close`, it runs 1 ms more.
+- Each piece is judged as a cue that holds until the next one's time, against the cues ahead but not
+  its fellow pieces.
+- Neighboring pieces with one percent, or paused ones, are a stretch, which opens each valve once.
+  If the next stretch plays too, it ends just early enough to have shut when that one first opens.
+  Less important cues may use what's left free.
+- A cue with one stretch is the same as without `split`, in the report and in both files. Any other
+  counts only as "in part", and each dip or pause has a line with its first piece's reason.
+- Lines of the report that start at the same time are in the order of the show file's lines.
+- The strip has a bar for each stretch of a cue in part, in place of the cue's dot. The animation
+  lasts until the last bar has ended, even if that's a pause.
+- It's a mistake to split a wave, to make over 10,000 pieces, or to have one peak past 24 hours.
+- A `split`, rounded down to the millisecond, has to exceed the nozzles' longest `open`, plus their
+  longest `close`, plus the extra time that the water climbs in full over its floor. That holds even
+  if the cue has only one piece.
