@@ -4,7 +4,7 @@ import io
 import system
 import ./clash { is_safe }
 import ./picture
-import ./plan { Outcome, bursts_of, is_paired, plan, played }
+import ./plan { Outcome, bursts_of, is_traceable, plan, played }
 import ./report { report }
 import ./show { Show, is_listed, is_wired }
 import ./show_file
@@ -65,7 +65,7 @@ fn run(options: Options) {
 
 fn save(folder: Path, source: Path, show: Show, outcomes: [Outcome]) {
   proved require is_safe(show.pump, played(outcomes))
-  proved require every outcome in outcomes { is_paired(outcome) and show.cues.has(outcome.cue) }
+  proved require every outcome in outcomes { is_traceable(outcome) and show.cues.has(outcome.cue) }
   proved require is_wired(show)
   claim never uses files except [files.read, io.make_folders, io.lock, io.save]
   claim before io.save(_, bytes, _) {

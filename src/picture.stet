@@ -2,7 +2,7 @@
 import markup
 import random
 import ./motion { clock, pixels }
-import ./plan { Outcome, bursts_of, is_paired }
+import ./plan { Outcome, bursts_of, is_traceable }
 import ./show { Nozzle, Show }
 import ./stage { Stage, waterline, width }
 import ./timeline
@@ -19,7 +19,7 @@ pub const unfinished = """
   """
 
 pub fn draw(show: Show, outcomes: [Outcome]) -> Text {
-  proved require every outcome in outcomes { is_paired(outcome) }
+  proved require every outcome in outcomes { is_traceable(outcome) }
 
   bursts = bursts_of(outcomes)
   stage = Stage(show, bursts)

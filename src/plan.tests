@@ -7,8 +7,8 @@ fn tall(name: Str, valve: Size, priority: Int = 0) -> Cue {
   Cue { name, priority, floor: 20, jets: [jet] }
 }
 
-fn verdicts(flow: Int, cues: [Cue]) -> List<(Text, Verdict)> {
-  plan(Pump { flow, head: 5000 }, cues).map(outcome => (outcome.cue.name, outcome.verdict))
+fn verdicts(flow: Int, cues: [Cue]) -> List<(Text, Verdict?)> {
+  plan(Pump { flow, head: 5000 }, cues).map(outcome => (outcome.cue.name, outcome.verdict()))
 }
 
 test "cues that the pump can supply all play in full" {
@@ -27,11 +27,11 @@ test "a cue that doesn't fit at its floor is dropped, and the first of two equal
 
 test "a dropped cue leaves its water to the ones behind it" {
   greedy = Cue { ..tall("greedy", 1), floor: 100 }
-  expect verdicts(11_558 + 5779, [tall("a", 2), greedy, tall("c", 0)])[2].1 is :lowered(25, _)
+  expect verdicts(11_558 + 5779, [tall("a", 2), greedy, tall("c", 0)])[2].1 is some(:lowered(25, _))
 }
 
 test "a cue above the pump's head is lowered to it" {
-  expect plan(Pump { flow: 99_000, head: 2453 }, [tall("a", 0)])[0].verdict
+  expect plan(Pump { flow: 99_000, head: 2453 }, [tall("a", 0)])[0].verdict()
     == :lowered(50, :head(0))
 }
 
@@ -41,13 +41,13 @@ test "a lowered jet leaves later, which can be enough to free its valve" {
     jets: [Jet { nozzle: nozzle(0), peak_at: 5000, height: 4905, hold: 100 }],
   }
 
-  expect verdicts(99_000, [before, tall("b", 0)])[1].1 is :lowered(81, :busy(0, _))
+  expect verdicts(99_000, [before, tall("b", 0)])[1].1 is some(:lowered(81, :busy(0, _)))
 }
 
 test "a show with no cues has an empty plan" { expect plan(small_pump, []).is_empty() }
 
 test "a plan is safe in every millisecond" (samples: SampleCues) {
-  shots = plan(small_pump, cues_of(samples)).flat_map(outcome => outcome.shots)
+  shots = plan(small_pump, cues_of(samples)).flat_map(outcome => outcome.shots())
   for at in -1000..2000 {
     open = shots.filter(shot => shot.open_at <= at < shot.shut_at)
     expect open.sum(shot => Int(shot.flow)) <= small_pump.flow

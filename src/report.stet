@@ -3,7 +3,8 @@ import ./clash { Clash, is_in_use, would_happen }
 import ./launch { Shot }
 import ./load
 import ./plan { Outcome, played }
-import ./show { Pump, Show, thousandths }
+import ./show { Pump, Show, Time, thousandths }
+import ./stretch { Stretch, shots_of }
 
 pub fn report(show: Show, outcomes: [Outcome]) -> Text {
   claim result
@@ -17,28 +18,42 @@ pub fn report(show: Show, outcomes: [Outcome]) -> Text {
 }
 
 fn tally(outcomes: [Outcome]) -> Text {
-  full = outcomes.count(outcome => outcome.verdict is :full)
-  lowered = outcomes.count(outcome => outcome.verdict is :lowered(_, _))
-  dropped = outcomes.count(outcome => outcome.verdict is :dropped(_))
+  full = outcomes.count(outcome => outcome.verdict() is some(:full))
+  lowered = outcomes.count(outcome => outcome.verdict() is some(:lowered(_, _)))
+  dropped = outcomes.count(outcome => outcome.verdict() is some(:dropped(_)))
   "{outcomes.size.with_noun("cue", "cues")}: {full} in full, {lowered} lowered, {dropped} dropped"
 }
 
-// Returns a line for each cue that gave way, by time.
+// A line of the report, and the time and the line of the show file that it's sorted by.
+data Setback { at: Time, line: Size, text: Text }
+
+// Returns a line for each stretch that gave way, by time.
 fn setbacks(show: Show, outcomes: [Outcome]) -> List<Text> {
-  claim result.size == outcomes.count(outcome => outcome.verdict is not :full)
+  claim result.size
+    == outcomes.sum(outcome => outcome.stretches.count(stretch => stretch.verdict is not :full))
   claim every rank, outcome in outcomes {
-    if setback(show, outcomes[..rank], outcome) returns some(line) { result.has(line) }
+    every stretch in outcome.stretches {
+      if setback(show, outcomes[..rank], outcome, stretch) returns some(line) { result.has(line) }
+    }
   }
 
-  var ranks = List.filled_by(outcomes.size, rank => rank)
-  ranks.sort_by(rank => (outcomes[rank].cue.first_peak(), outcomes[rank].cue.line))
-  ranks.filter_map(rank => setback(show, outcomes[..rank], outcomes[rank]))
+  var found = List<Setback>()
+  for rank, outcome in outcomes {
+    for stretch in outcome.stretches {
+      if setback(show, outcomes[..rank], outcome, stretch) is some(text) {
+        found.push(Setback { at: stretch.span.peak_at, line: outcome.cue.line, text })
+      }
+    }
+  }
+
+  found.sort_by(each => (each.at, each.line))
+  found.map(each => each.text)
 }
 
-fn setback(show: Show, ahead: [Outcome], outcome: Outcome) -> Text? {
-  claim (result is none) == (outcome.verdict is :full)
+fn setback(show: Show, ahead: [Outcome], outcome: Outcome, stretch: Stretch) -> Text? {
+  claim (result is none) == (stretch.verdict is :full)
   claim if result is some(line) {
-    match outcome.verdict {
+    match stretch.verdict {
       :full => false
       :lowered(level, clash) => line.starts_with("lowered {outcome.cue.name} ")
         and line.ends_with(" to {level}%: any higher, {reason(show, ahead, clash)}")
@@ -48,8 +63,8 @@ fn setback(show: Show, ahead: [Outcome], outcome: Outcome) -> Text? {
   }
 
   cue = outcome.cue
-  label = "{cue.name} (line {cue.line}, at {thousandths(cue.first_peak())} s)"
-  match outcome.verdict {
+  label = "{cue.name} (line {cue.line}, at {thousandths(stretch.span.peak_at)} s)"
+  match stretch.verdict {
     :full => none
     :lowered(level, clash) =>
       "lowered {label} to {level}%: any higher, {reason(show, ahead, clash)}"
@@ -79,25 +94,29 @@ fn reason(show: Show, ahead: [Outcome], clash: Clash) -> Text {
 fn rivals(ahead: [Outcome], clash: Clash) -> List<Text> {
   claim every name in result {
     any outcome in ahead {
-      outcome.cue.name == name and is_in_the_way(outcome.shots, clash)
+      outcome.cue.name == name and is_in_the_way(shots_of(outcome.stretches), clash)
     }
   }
 
   claim every outcome in ahead {
-    if is_in_the_way(outcome.shots, clash) { result.has(outcome.cue.name) }
+    if is_in_the_way(shots_of(outcome.stretches), clash) { result.has(outcome.cue.name) }
   }
 
   var names = Set<Text>()
   for done, outcome in ahead {
     invariant every name in names {
-      any seen in ahead[..done] { seen.cue.name == name and is_in_the_way(seen.shots, clash) }
+      any seen in ahead[..done] {
+        seen.cue.name == name and is_in_the_way(shots_of(seen.stretches), clash)
+      }
     }
 
     invariant every seen in ahead[..done] {
-      if is_in_the_way(seen.shots, clash) { names.has(seen.cue.name) }
+      if is_in_the_way(shots_of(seen.stretches), clash) { names.has(seen.cue.name) }
     }
 
-    if outcome.shots.any(shot => has_part_in(shot, clash)) { names.add(outcome.cue.name) }
+    if outcome.stretches.any(stretch => stretch.shots.any(shot => has_part_in(shot, clash))) {
+      names.add(outcome.cue.name)
+    }
   }
 
   names.keys()
@@ -133,7 +152,7 @@ pub proof fn no_rival_means_its_own_fault(
 }
 
 fn summary(show: Show, outcomes: [Outcome]) -> List<Text> {
-  shots = outcomes.flat_map(outcome => outcome.shots)
+  shots = outcomes.flat_map(outcome => outcome.shots())
   steps = load.steps(shots)
   peak = steps.min_by(step => -step.flow) else return ["valves: none opens"]
   span = "from {thousandths(steps[0].at)} s to {thousandths(steps[steps.size - 1].at)} s"

@@ -56,7 +56,7 @@ test "a valve that takes a fraction of a millisecond longer has still shut befor
     nozzle b x=1m bore=5mm
     wave w nozzles=a,b at=1s step=500ms hold=500ms height=1m
     """)
-  shots = plan(show.pump, show.cues)[0].shots
+  shots = plan(show.pump, show.cues)[0].shots()
   expect F64(shots[0].close_at) + 12.4 <= F64(shots[1].open_at)
 }
 
@@ -112,7 +112,7 @@ test "a show that fits as it's written plays in full and on its beats, at any te
   for tempo in List.filled_by(160, i => 1000 * (40 + i)) + [pick.between(1000, 1_000_000)] {
     (nozzles, start, step) = (pick.between(1, 4), pick.below(4000), pick.between(1, 16))
     show = show_file.parse(relay(tempo, nozzles, start, step, in_wave: pick.between(2, 20)))
-    expect plan(show.pump, show.cues).all(outcome => outcome.verdict is :full)
+    expect plan(show.pump, show.cues).all(outcome => outcome.verdict() is some(:full))
 
     eighth_ms = 7_500_000.0 / F64(tempo)
     for i, jet in show.cues.flat_map(cue => cue.jets) {

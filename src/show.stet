@@ -59,6 +59,11 @@ pub table Color | hex: Str {
   violet        | "#c0a0ff"
 }
 
+// A part of a cue's hold, which begins with a peak.
+pub data Span { peak_at: Time, hold: Time }
+
+pub fn Span.end(self) -> Int { @peak_at + @hold }
+
 // Jets that play together, or not at all. If they have to be lowered, they all go to one level.
 pub data Cue {
   name: Text,
@@ -70,6 +75,8 @@ pub data Cue {
 } where jets.size > 0
 
 pub fn Cue.first_peak(self) -> Time { @jets[0].peak_at }
+
+pub fn Cue.span(self) -> Span { Span { peak_at: @first_peak(), hold: @jets[0].hold } }
 
 pub data Show { pump: Pump, tempo: Tempo?, nozzles: List<Nozzle>, cues: List<Cue> }
 

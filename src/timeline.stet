@@ -2,9 +2,10 @@
 import markup
 import ./load
 import ./motion { change, pixels }
-import ./plan { Outcome, Verdict }
+import ./plan { Outcome }
 import ./show { Show, Tempo, thousandths }
 import ./stage { Stage }
+import ./verdict { Verdict }
 
 const left = 110.0
 const right = 1170.0
@@ -66,7 +67,7 @@ fn draw_tick(stage: Stage, tick: Tick) -> Html {
 
 fn load_outline(stage: Stage, show: Show, outcomes: [Outcome]) -> Text {
   var outline = "M{left} {no_load}"
-  for step in load.steps(outcomes.flat_map(outcome => outcome.shots)) {
+  for step in load.steps(outcomes.flat_map(outcome => outcome.shots())) {
     y = no_load + (full_load - no_load) * F64(step.flow) / F64(show.pump.flow)
     outline.add("H{x_at(stage, step.at)}V{pixels(y)}")
   }
@@ -77,8 +78,9 @@ fn load_outline(stage: Stage, show: Show, outcomes: [Outcome]) -> Text {
 // A cue's dot swells on its beat.
 fn draw_cue(stage: Stage, outcome: Outcome) -> Html {
   cue = outcome.cue
-  (y, fate) = row_for(outcome.verdict)
-  fill = if outcome.verdict is :dropped(_) { "#070d1a" } else { cue.color.hex }
+  verdict = outcome.stretches[0].verdict
+  (y, fate) = row_for(verdict)
+  fill = if verdict is :dropped(_) { "#070d1a" } else { cue.color.hex }
 
   """
     <circle cx="{x_at(stage, cue.first_peak())}" cy="{y}" r="4" fill="{fill}" stroke="{cue.color.hex}">

@@ -15,7 +15,7 @@ test "a valve that closes and opens in the same millisecond closes first" {
 }
 
 test "each valve opens and closes by turns, and ends closed" (samples: SampleCues) {
-  shots = plan(small_pump, cues_of(samples)).flat_map(outcome => outcome.shots)
+  shots = plan(small_pump, cues_of(samples)).flat_map(outcome => outcome.shots())
   var is_open = [false; 3]
   for order in orders_for(shots) {
     valve = shots[order.shot].valve

@@ -1,0 +1,81 @@
+// Finds the highest level at which some jets fit beside the shots that are already booked.
+import ./clash { Clash, find_clash, is_safe, would_happen }
+import ./launch { Shot, launch }
+import ./show { Jet, Level, Pump }
+
+// A clash is what went wrong at the last level that was tried and refused.
+pub type Verdict = full | lowered(Level, Clash) | dropped(Clash)
+
+// Returns none if nothing plays.
+pub fn Verdict.level(self) -> Level? {
+  match self {
+    :full => 100
+    :lowered(level, _) => level
+    :dropped(_) => none
+  }
+}
+
+// The jets fit at this level, and at no higher one. With no level, nothing down to the floor fits.
+pub spec fn is_highest(
+  pump: Pump,
+  ahead: [Shot],
+  jets: [Jet],
+  floor: Level,
+  level: Level?,
+) -> Bool {
+  if level is some(found) {
+    found >= floor
+      and is_safe(pump, ahead + shots_at(jets, found))
+      and never_fits(pump, ahead, jets, found + 1)
+  } else {
+    never_fits(pump, ahead, jets, floor)
+  }
+}
+
+spec fn never_fits(pump: Pump, ahead: [Shot], jets: [Jet], lowest: Int) -> Bool {
+  every level: Level {
+    if level >= lowest { not is_safe(pump, ahead + shots_at(jets, level)) }
+  }
+}
+
+// The verdict's clash is one that would happen at the lowest level that was refused.
+pub spec fn has_true_reason(
+  pump: Pump,
+  ahead: [Shot],
+  jets: [Jet],
+  floor: Level,
+  verdict: Verdict,
+) -> Bool {
+  match verdict {
+    :full => true
+    :lowered(level, clash) =>
+      level < 100 and would_happen(clash, pump, ahead, shots_at(jets, level + 1))
+    :dropped(clash) => would_happen(clash, pump, ahead, shots_at(jets, floor))
+  }
+}
+
+pub spec fn shots_at(jets: [Jet], level: Level) -> [Shot] { jets.map(jet => launch(jet, level)) }
+
+// A lower jet leaves later, so it can meet a clash that a higher one misses. That's why this tries
+// every level, and doesn't bisect.
+pub fn judge(pump: Pump, booked: [Shot], jets: [Jet], floor: Level) -> Verdict {
+  proved require is_safe(pump, booked)
+  claim is_highest(pump, booked, jets, floor, result.level())
+  claim has_true_reason(pump, booked, jets, floor, result)
+
+  var clash = find_clash(pump, booked, launch_all(jets, 100)) else return :full
+  for level in reverse floor..100 {
+    // The clash in hand is always that of the last level that was refused.
+    invariant would_happen(clash, pump, booked, shots_at(jets, level))
+
+    clash = find_clash(pump, booked, launch_all(jets, level)) else return :lowered(level, clash)
+  }
+
+  :dropped(clash)
+}
+
+pub fn launch_all(jets: [Jet], level: Level) -> List<Shot> {
+  claim result == shots_at(jets, level)
+
+  jets.map(jet => launch(jet, level))
+}
