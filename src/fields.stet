@@ -101,13 +101,36 @@ pub fn Field.tempo(self) -> Tempo {
 // It's rounded up, so that a time on a half millisecond goes the same way whatever added up to it.
 pub type Nanos = Int where 0 <= it <= 86_400_000_000_000
 
+pub const nanos_per_ms = 1_000_000
+
+pub fn nearest_ms(nanos: Int) -> Int { (nanos + nanos_per_ms / 2) / nanos_per_ms }
+
 // Reads a time such as `250ms` or `1.5s`.
-pub fn Field.time(self) -> Nanos { @nanos([unit("s", 1_000_000_000), unit("ms", 1_000_000)]) }
+pub fn Field.time(self) -> Nanos { @nanos(time_units()) }
 
 // Reads a time, or a number of beats such as `2beats`.
-pub fn Field.duration(self, tempo: Tempo?) -> Nanos {
-  if not @value.contains("beat") { return @time() }
-  @nanos([@beat_unit("beat", tempo), @beat_unit("beats", tempo)])
+pub fn Field.duration(self, tempo: Tempo?) -> Nanos { @nanos(@duration_units(tempo)) }
+
+// A duration as it's written, which is `scaled / scale` nanoseconds. Even a nanosecond of rounding
+// would make eight beats too short for eight pieces of one.
+pub type ExactTime { scaled: i128, scale: Int }
+
+pub fn ExactTime.new(nanos: Nanos) -> ExactTime { ExactTime { scaled: nanos, scale: 1 } }
+
+pub fn Field.exact_duration(self, tempo: Tempo?) -> ExactTime {
+  _ = @duration(tempo)  // This refuses one that's out of range.
+  (number, found) = @number_and_unit(@duration_units(tempo))
+  ExactTime { scaled: i128(number.units) * found.worth, scale: found.per * 1_000_000 }
+}
+
+// Returns how long this many of them take.
+pub fn ExactTime.nanos(self, count: Int, rounding: Round) -> Int {
+  Int((@scaled * count).div_round(@scale, rounding) else panic("the scale isn't 0"))
+}
+
+// Returns how many whole ones fit in the other.
+pub fn ExactTime.times_in(self, other: ExactTime) -> Int {
+  Int(other.scaled * @scale / (@scaled * other.scale))
 }
 
 // Reads a beat's number, such as `4.5`, as its time. The music starts on beat 1.
@@ -124,6 +147,13 @@ type Number = Decimal(6)
 data Unit { suffix: Text, worth: Int, per: Int }
 
 fn unit(suffix: Str, worth: Int, per: Int = 1) -> Unit { Unit { suffix, worth, per } }
+
+fn time_units() -> List<Unit> { [unit("s", 1_000_000_000), unit("ms", nanos_per_ms)] }
+
+fn Field.duration_units(self, tempo: Tempo?) -> List<Unit> {
+  if not @value.contains("beat") { return time_units() }
+  [@beat_unit("beat", tempo), @beat_unit("beats", tempo)]
+}
 
 fn Field.beat_unit(self, suffix: Str, tempo: Tempo?) -> Unit {
   unit(suffix, 60_000_000_000_000, per: tempo else fail @wrong("needs a tempo line above it"))

@@ -1,5 +1,5 @@
 // Works backward from the moment that a jet should peak to its speed and its valve's timings.
-import ./show { Aim, Bore, Jet, Level }
+import ./show { Aim, Bore, Height, Jet, Level }
 
 pub const gravity = 9810  // mm/s²
 
@@ -23,8 +23,8 @@ pub fn Shot.overlaps(self, from: Int, to: Int) -> Bool { @open_at < to and from 
 
 // Gravity stops the first drop within half a millisecond of the jet's beat.
 pub spec fn peaks_on_beat(shot: Shot, jet: Jet) -> Bool {
-  climb_ms = jet.peak_at - (shot.open_at + jet.nozzle.open_delay)
-  (1000 * shot.upward - gravity * climb_ms).abs() * 2 <= gravity
+  climb = jet.peak_at - (shot.open_at + jet.nozzle.open_delay)
+  (1000 * shot.upward - gravity * climb).abs() * 2 <= gravity
 }
 
 // The speed is the greatest whole one that doesn't overshoot that share of the jet's height.
@@ -53,8 +53,8 @@ pub spec fn is_just_fast_enough(shot: Shot, aim: Aim) -> Bool {
 // A controller is told `speed`, and never sees `upward`. Rounding it up makes a leaning jet climb
 // up to 0.102 ms longer, so the real water peaks within 0.61 ms of the beat.
 pub spec fn peaks_on_beat_as_ordered(shot: Shot, jet: Jet) -> Bool {
-  climb_ms = jet.peak_at - (shot.open_at + jet.nozzle.open_delay)
-  (shot.speed * jet.nozzle.aim.up - 1000 * gravity * climb_ms).abs() <= 610 * gravity
+  climb = jet.peak_at - (shot.open_at + jet.nozzle.open_delay)
+  (shot.speed * jet.nozzle.aim.up - 1000 * gravity * climb).abs() <= 610 * gravity
 }
 
 // All that's true of a jet's shot at any level: the valve, the timings and the flow are those of
@@ -74,9 +74,9 @@ pub fn launch(jet: Jet, level: Level) -> Shot {
   claim throws(result, jet)
   claim reaches(result, jet, level)
 
-  upward = (2 * gravity * jet.height * level / 100).isqrt()
+  upward = upward_speed(jet.height, level)
   speed = (upward * 1_000_000).ceil_div(jet.nozzle.aim.up)
-  leaves_at = jet.peak_at - (1000 * upward + gravity / 2) / gravity
+  leaves_at = jet.peak_at - climb_ms(jet.height, level)
   shut_at = leaves_at + jet.hold
 
   Shot {
@@ -88,6 +88,15 @@ pub fn launch(jet: Jet, level: Level) -> Shot {
     speed,
     flow: flow_through(jet.nozzle.bore, speed),
   }
+}
+
+fn upward_speed(height: Height, level: Level) -> Speed {
+  (2 * gravity * height * level / 100).isqrt()
+}
+
+// How long water takes from the nozzle to its peak, at this percent of the height.
+pub fn climb_ms(height: Height, level: Level) -> Int {
+  (1000 * upward_speed(height, level) + gravity / 2) / gravity
 }
 
 // This is the bore's area times the speed. It's rounded up, and 355/113 is a little over pi, so the

@@ -72,6 +72,7 @@ pub data Cue {
   floor: Level = 100,      // the lowest level at which it's still worth playing
   color: Color = :white,
   jets: List<Jet>,
+  pieces: List<Span> = [],  // If it's split, each of these takes a level of its own.
 } where jets.size > 0
 
 pub fn Cue.first_peak(self) -> Time { @jets[0].peak_at }

@@ -1,12 +1,12 @@
 // Reads a show file. README.md describes the format.
 import unicode
-import ./fields { Field, Fields, Nanos, mistake }
+import ./fields { ExactTime, Field, Fields, Nanos, mistake, nanos_per_ms, nearest_ms }
 import ./figure { Figure, Part }
+import ./pieces { cut }
 import ./show {
   Cue, Jet, Nozzle, Pump, Show, Tempo, Time, aim_for, are_distinct, is_listed, is_wired,
 }
 
-const nanos_per_ms = 1_000_000
 const default_floor = 50
 const default_hold = 500 * nanos_per_ms
 
@@ -99,21 +99,28 @@ fn Draft.add_cues(edit self, kind: CueKind, name: Str, line: Size, take fields: 
   nozzles = fields.required("nozzles").items().map(item => @nozzle(item))
   prove every nozzle in nozzles { is_listed(nozzle, @nozzles.values()) }
   moments = @moments(edit fields)
-  hold = fields.optional("hold")?.duration(@tempo) else default_hold
+  hold = fields.optional("hold")?.exact_duration(@tempo) else ExactTime(default_hold)
   figure = @figure(kind, edit fields)
   priority = fields.optional("priority")?.priority() else 0
   color = fields.optional("color")?.color() else :white
 
   // Lower arcs would peak apart, so a meet plays in full or not at all.
   floor = if figure is :meet { 100 } else { fields.optional("floor")?.level() else default_floor }
+  split = if figure is :wave(_, _, _) {
+    none
+  } else {
+    fields.optional("split")?.exact_duration(@tempo)
+  }
+
   fields.finish()
 
   parts = figure.parts(nozzles)
   prove every part in parts { is_listed(part.nozzle, @nozzles.values()) }
   for moment in moments {
-    jets = parts.map(part => jet(part, moment, hold))
+    jets = parts.map(part => jet(part, moment, hold.nanos(1, :up)))
     prove every each in jets { is_listed(each.nozzle, @nozzles.values()) }
-    @cues.push(Cue { name, line, priority, floor, color, jets })
+    pieces = if split is some(length) { cut(jets, floor, moment, hold, length) } else { [] }
+    @cues.push(Cue { name, line, priority, floor, color, jets, pieces })
   }
 }
 
@@ -168,5 +175,3 @@ fn jet(part: Part, moment: Nanos, hold_nanos: Nanos) -> Jet {
 
   Jet { nozzle, peak_at, height: part.height, hold }
 }
-
-fn nearest_ms(nanos: Int) -> Int { (nanos + nanos_per_ms / 2) / nanos_per_ms }

@@ -1,0 +1,49 @@
+// Cuts a cue's hold into the pieces that can each take a level of their own.
+import ./fields { ExactTime, Nanos, mistake, nanos_per_ms, nearest_ms }
+import ./launch { climb_ms }
+import ./show { Delay, Jet, Level, Span, Time }
+
+const most_pieces = 10_000
+
+// The jets are those of the whole cue, which was written for this moment and with this hold.
+pub fn cut(
+  jets: [Jet],
+  floor: Level,
+  moment: Nanos,
+  hold: ExactTime,
+  split: ExactTime,
+) -> List<Span> {
+  least = least_split(jets, floor)
+  if split.nanos(1, :down) < least * nanos_per_ms {
+    fail mistake("the split is too short to change level: it must be at least {least}ms")
+  }
+
+  count = max(split.times_in(hold), 1)
+  if count > most_pieces {
+    fail mistake(
+      "the cue has {count.with_commas()} pieces, and the most is {most_pieces.with_commas()}"
+    )
+  }
+
+  peaks = List.filled_by(count, i => {
+    Time.of(nearest_ms(moment + split.nanos(i, :up)))
+      else fail mistake("the cue runs past 24 hours")
+  })
+
+  // Rounding can take a millisecond from the last piece, which still has to outlast its closing.
+  end = max(jets[0].peak_at + jets[0].hold, peaks[count - 1] + longest_close(jets) + 1)
+  List.filled_by(count, i => Span {
+    peak_at: peaks[i],
+    hold: (peaks.get(i + 1) else end) - peaks[i],
+  })
+}
+
+// A piece at its floor has to open and shut before the next one, in full, is ordered open.
+fn least_split(jets: [Jet], floor: Level) -> Int {
+  height = jets[0].height
+  longest_open(jets) + longest_close(jets) + climb_ms(height, 100) - climb_ms(height, floor) + 1
+}
+
+pub fn longest_open(jets: [Jet]) -> Delay { jets.map(jet => jet.nozzle.open_delay).max() else 0 }
+
+fn longest_close(jets: [Jet]) -> Delay { jets.map(jet => jet.nozzle.close_delay).max() else 0 }
