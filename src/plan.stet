@@ -3,6 +3,7 @@
 import ./clash { is_safe }
 import ./launch { Shot, throws }
 import ./show { Color, Cue, Jet, Pump }
+import ./split { stretches_for }
 import ./stretch { Stretch, follows_verdict, is_paired, shots_of }
 import ./verdict { Verdict, has_true_reason, is_highest, judge }
 
@@ -81,6 +82,10 @@ fn fit(pump: Pump, booked: [Shot], cue: Cue) -> Outcome {
   claim is_fair(pump, booked, result)
   claim is_traceable(result)
 
+  stretches = stretches_for(pump, booked, cue)
+  if stretches.size > 1 { return Outcome { cue, stretches } }
+
+  // A lone stretch has this level too, but its first piece's reason may not be the whole cue's.
   whole = Stretch(cue.span(), judge(pump, booked, cue.jets, cue.floor), cue.jets)
   Outcome { cue, stretches: [whole] }
 }
