@@ -175,6 +175,63 @@ test "a show at the ends of every range is saved" with scenarios {
   })
 }
 
+test "each stretch is one opening and one closing, with a peak of its own" with scenarios {
+  with_tool(() => {
+    write_file(
+      "dip",
+      """
+        tempo 60
+        pump flow=15l/min head=3m
+        nozzle a x=-1m bore=4mm open=60ms close=80ms
+        nozzle b x=1m bore=4mm open=100ms close=80ms
+        nozzle crown x=0m bore=6mm
+        jet curtain nozzles=a,b beat=1 height=2m hold=10beats split=1beat
+        jet big nozzles=crown beat=5 height=1m hold=1500ms priority=1
+        """,
+    )
+    expect run_command("dip --out out").exit_code == 0
+    expect saved_in("out").0.lines().filter(row => row.contains(",a,")).join("\n") == """
+      -0.699,a,open,6.264,4.723,curtain,0.000
+      3.281,a,close,0.000,0.000,curtain,0.000
+      3.437,a,open,4.932,3.719,curtain,4.000
+      5.181,a,close,0.000,0.000,curtain,4.000
+      5.301,a,open,6.264,4.723,curtain,6.000
+      9.281,a,close,0.000,0.000,curtain,6.000
+      """
+  })
+}
+
+test "a split that's too short, or on a wave, exits with 1" with scenarios {
+  with_tool(() => {
+    garden = """
+      pump flow=40l/min head=3m
+      nozzle a x=-1m bore=4mm open=60ms close=80ms
+      nozzle b x=1m bore=4mm open=100ms close=80ms
+
+      """
+    curtain = "jet curtain nozzles=a,b at=0s height=3m hold=3s"
+    write_file("least", "{garden}{curtain} split=410ms")
+    expect run_command("least").stdout == """
+      1 cue: 1 in full, 0 lowered, 0 dropped
+      valves: 2 openings, from -0.882 s to 2.218 s
+      pump: busiest at -0.842 s, with 11.570 of 40.000 l/min
+
+      """
+
+    write_file("short", "{garden}{curtain} split=409ms")
+    expect run_command("short") == CommandResult {
+      exit_code: 1,
+      stderr: "fountain: line 4: the split is too short to change level: it must be at least 410ms\n",
+    }
+
+    write_file("wave", "{garden}wave run nozzles=a,b at=0s step=1s height=2m hold=6s split=1s")
+    expect run_command("wave") == CommandResult {
+      exit_code: 1,
+      stderr: "fountain: line 4: split=1s doesn't belong on this line\n",
+    }
+  })
+}
+
 const evening: Str = embed "../examples/evening.show"
 
 // A thorough run also damages this show, which has every kind of line.

@@ -21,7 +21,10 @@ fn tally(outcomes: [Outcome]) -> Text {
   full = outcomes.count(outcome => outcome.verdict() is some(:full))
   lowered = outcomes.count(outcome => outcome.verdict() is some(:lowered(_, _)))
   dropped = outcomes.count(outcome => outcome.verdict() is some(:dropped(_)))
-  "{outcomes.size.with_noun("cue", "cues")}: {full} in full, {lowered} lowered, {dropped} dropped"
+  in_part = outcomes.count(outcome => outcome.verdict() is none)
+  counts = "{full} in full, {lowered} lowered, {dropped} dropped"
+  more = if in_part > 0 { ", {in_part} in part" } else { "" }
+  "{outcomes.size.with_noun("cue", "cues")}: {counts}{more}"
 }
 
 // A line of the report, and the time and the line of the show file that it's sorted by.
@@ -53,24 +56,35 @@ fn setbacks(show: Show, outcomes: [Outcome]) -> List<Text> {
 fn setback(show: Show, ahead: [Outcome], outcome: Outcome, stretch: Stretch) -> Text? {
   claim (result is none) == (stretch.verdict is :full)
   claim if result is some(line) {
+    name = outcome.cue.name
+    is_whole = outcome.stretches.size == 1
     match stretch.verdict {
       :full => false
-      :lowered(level, clash) => line.starts_with("lowered {outcome.cue.name} ")
-        and line.ends_with(" to {level}%: any higher, {reason(show, ahead, clash)}")
-      :dropped(clash) => line.starts_with("dropped {outcome.cue.name} ")
-        and line.ends_with(reason(show, ahead, clash))
+      :lowered(level, clash) => line.starts_with(
+        if is_whole { "lowered {name} " } else { "dipped {name} " }
+      ) and line.ends_with(" to {level}%: any higher, {reason(show, ahead, clash)}")
+      :dropped(clash) => line.starts_with(
+        if is_whole { "dropped {name} " } else { "paused {name} " }
+      ) and line.ends_with(reason(show, ahead, clash))
     }
   }
 
   cue = outcome.cue
-  label = "{cue.name} (line {cue.line}, at {thousandths(stretch.span.peak_at)} s)"
+  from = thousandths(stretch.span.peak_at)
+  (lowered, dropped, time) = if outcome.verdict() is none {
+    ("dipped", "paused", "from {from} s to {thousandths(stretch.span.end())} s")
+  } else {
+    ("lowered", "dropped", "at {from} s")
+  }
+
+  label = "{cue.name} (line {cue.line}, {time})"
   match stretch.verdict {
     :full => none
     :lowered(level, clash) =>
-      "lowered {label} to {level}%: any higher, {reason(show, ahead, clash)}"
+      "{lowered} {label} to {level}%: any higher, {reason(show, ahead, clash)}"
     :dropped(clash) => {
       attempt = if cue.floor < 100 { "even at {cue.floor}%, " } else { "" }
-      "dropped {label}: {attempt}{reason(show, ahead, clash)}"
+      "{dropped} {label}: {attempt}{reason(show, ahead, clash)}"
     }
   }
 }

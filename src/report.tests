@@ -122,6 +122,121 @@ test "a show that fits as it's written plays in full and on its beats, at any te
   }
 }
 
+test "a split cue dips, and is counted as in part" {
+  show = """
+    tempo 60
+    pump flow=15l/min head=3m
+    nozzle a x=-1m bore=4mm open=60ms close=80ms
+    nozzle b x=1m bore=4mm open=100ms close=80ms
+    nozzle crown x=0m bore=6mm
+    jet curtain nozzles=a,b beat=1 height=2m hold=10beats split=1beat
+    jet big nozzles=crown beat=5 height=1m hold=1500ms priority=1
+    """
+  expect report_on(show) == """
+    2 cues: 1 in full, 0 lowered, 0 dropped, 1 in part
+    dipped curtain (line 6, from 4.000 s to 6.000 s) to 62%: any higher, it would overload the pump at 3.549 s, beside big
+    valves: 7 openings, from -0.739 s to 9.361 s
+    pump: busiest at 3.549 s, with 14.952 of 15.000 l/min
+
+    """
+}
+
+test "pauses are listed among the other lines by their starts" {
+  show = """
+    tempo 120
+    pump flow=40l/min head=3m
+    nozzle a x=-1m bore=4mm open=60ms close=80ms
+    nozzle b x=1m bore=4mm open=100ms close=80ms
+    jet curtain nozzles=a,b beat=1 height=1m hold=32beats split=2beats floor=100%
+    jet solo nozzles=a beat=9,21 height=2m hold=1beat priority=1
+    jet filler nozzles=b beat=9.25,15 height=1m hold=1beat priority=-1
+    """
+  expect report_on(show) == """
+    5 cues: 3 in full, 0 lowered, 1 dropped, 1 in part
+    paused curtain (line 5, from 3.000 s to 5.000 s): nozzle a would be busy with solo at 3.301 s
+    dropped filler (line 7, at 7.000 s): even at 50%, nozzle b would be busy with curtain at 6.581 s
+    paused curtain (line 5, from 9.000 s to 11.000 s): nozzle a would be busy with solo at 9.301 s
+    valves: 9 openings, from -0.551 s to 15.549 s
+    pump: busiest at 3.574 s, with 8.063 of 40.000 l/min
+
+    """
+}
+
+test "a split meet only pauses" {
+  show = """
+    tempo 100
+    pump flow=20l/min head=3m
+    nozzle west x=-2m bore=5mm tilt=25deg open=90ms close=120ms
+    nozzle mid x=0m bore=6mm
+    nozzle east x=2m bore=5mm tilt=-25deg open=90ms close=120ms
+    meet arch nozzles=west,east beat=1 hold=16beats split=2beats
+    jet crown nozzles=mid beat=7.5 height=2m hold=1beat priority=1
+    """
+  expect report_on(show) == """
+    2 cues: 1 in full, 0 lowered, 0 dropped, 1 in part
+    paused arch (line 6, from 3.600 s to 4.800 s): it would overload the pump at 3.261 s, beside crown
+    valves: 5 openings, from -0.751 s to 8.939 s
+    pump: busiest at -0.751 s, with 16.866 of 20.000 l/min
+
+    """
+}
+
+test "a split cue with one stretch is reported as if it weren't split" {
+  show = """
+    pump flow=40l/min head=1.5m
+    nozzle a x=-1m bore=4mm open=60ms close=80ms
+    nozzle b x=1m bore=4mm open=100ms close=80ms
+    jet tall nozzles=a at=0s height=2m hold=6s split=1s
+    jet low nozzles=b at=0s height=1m hold=6s split=1s
+    jet huge nozzles=a at=10s height=4m hold=6s split=1s
+    """
+  expect report_on(show) == """
+    3 cues: 1 in full, 1 lowered, 1 dropped
+    lowered tall (line 4, at 0.000 s) to 75%: any higher, nozzle a would need more than the pump's head
+    dropped huge (line 6, at 10.000 s): even at 50%, nozzle a would need more than the pump's head
+    valves: 2 openings, from -0.613 s to 5.549 s
+    pump: busiest at -0.551 s, with 7.430 of 40.000 l/min
+
+    """
+}
+
+test "the last pause lasts until the end of the hold" {
+  show = """
+    tempo 90
+    pump flow=40l/min head=3m
+    nozzle a x=-1m bore=4mm open=60ms close=80ms
+    nozzle b x=1m bore=4mm open=100ms close=80ms
+    jet eight nozzles=a beat=1 height=1m hold=8beats split=1beat floor=100%
+    jet rest nozzles=b at=0s height=1m hold=7500ms split=2s floor=100%
+    jet one nozzles=a at=5s height=1m hold=200ms priority=1
+    jet two nozzles=b at=7s height=1m hold=200ms priority=1
+    """
+  expect report_on(show) == """
+    4 cues: 2 in full, 0 lowered, 0 dropped, 2 in part
+    paused rest (line 6, from 4.000 s to 7.500 s): nozzle b would be busy with two at 6.449 s
+    paused eight (line 5, from 4.667 s to 5.333 s): nozzle a would be busy with one at 4.489 s
+    valves: 4 openings, from -0.551 s to 6.749 s
+    pump: busiest at -0.511 s, with 6.680 of 40.000 l/min
+
+    """
+}
+
+test "a pause says that the floor was tried, and lines that start together go by the show's" {
+  show = """
+    pump flow=40l/min head=3m
+    nozzle a x=0m bore=4mm
+    jet curtain nozzles=a at=0s height=1m hold=6s split=2s
+    jet solo nozzles=a at=3s height=4m priority=1
+    jet huge nozzles=a at=2s height=9m priority=2
+    """
+  expect report_on(show).lines()[..4].join("\n") == """
+    3 cues: 0 in full, 1 lowered, 1 dropped, 1 in part
+    paused curtain (line 3, from 2.000 s to 4.000 s): even at 50%, nozzle a would be busy with solo at 2.218 s
+    dropped huge (line 5, at 2.000 s): even at 50%, nozzle a would need more than the pump's head
+    lowered solo (line 4, at 3.000 s) to 75%: any higher, nozzle a would need more than the pump's head
+    """
+}
+
 test "an empty show has a report too" {
   expect report_on("pump flow=1l/min head=1m")
     == "0 cues: 0 in full, 0 lowered, 0 dropped\nvalves: none opens\n"
