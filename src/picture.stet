@@ -22,7 +22,7 @@ pub fn draw(show: Show, outcomes: [Outcome]) -> Text {
   proved require every outcome in outcomes { is_traceable(outcome) }
 
   bursts = bursts_of(outcomes)
-  stage = Stage(show, bursts)
+  stage = Stage(show, outcomes, bursts)
   var scatter = random.new(1), jets = List<Html>()  // A fixed seed makes every run draw the same.
   for burst in bursts { jets.push(water.draw(stage, burst, edit scatter)) }
 

@@ -1,7 +1,7 @@
 // Maps the pond onto the picture, and the show's time onto the animation's.
 import ./launch { gravity }
 import ./motion { Timing }
-import ./plan { Burst }
+import ./plan { Burst, Outcome }
 import ./show { Show }
 
 pub const width = 1200
@@ -14,14 +14,14 @@ const room_above = 440.0
 // show from `start` to `end`.
 pub data Stage { middle_mm: F64, pixels_per_mm: F64, start: Int, end: Int }
 
-pub fn Stage.new(show: Show, bursts: [Burst]) -> Stage {
+pub fn Stage.new(show: Show, outcomes: [Outcome], bursts: [Burst]) -> Stage {
   flights = bursts.map(burst => flight_of(burst))
   places = show.nozzles.map(nozzle => F64(nozzle.x)) + flights.map(flight => flight.to_mm)
   left = places.min_by(x => x) else 0.0
   right = places.max_by(x => x) else 0.0
   top = flights.max_by(flight => flight.height_mm)?.height_mm else 1000.0
   last_splash = flights.map(flight => flight.stops_at + flight.lasts).max() else 0
-  last_cue = show.cues.map(cue => Int(cue.first_peak())).max() else 0
+  last_cue = outcomes.map(outcome => shown_until(outcome)).max() else 0
 
   Stage {
     middle_mm: (left + right) / 2.0,
@@ -29,6 +29,11 @@ pub fn Stage.new(show: Show, bursts: [Burst]) -> Stage {
     start: min(bursts.map(burst => burst.shot.open_at).min() else 0, 0) - 500,
     end: max(last_splash, last_cue) + 1000,
   }
+}
+
+// The strip has a dot for a whole cue, and bars for one in part, whose last may be a pause.
+fn shown_until(outcome: Outcome) -> Int {
+  if outcome.stretches[..] is [_, .., last] { last.span.end() } else { outcome.cue.first_peak() }
 }
 
 pub fn Stage.x(self, mm: F64) -> F64 { F64(width) / 2.0 + (mm - @middle_mm) * @pixels_per_mm }

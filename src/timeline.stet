@@ -3,8 +3,9 @@ import markup
 import ./load
 import ./motion { change, pixels }
 import ./plan { Outcome }
-import ./show { Show, Tempo, thousandths }
+import ./show { Cue, Show, Tempo, thousandths }
 import ./stage { Stage }
+import ./stretch { Stretch }
 import ./verdict { Verdict }
 
 const left = 110.0
@@ -35,8 +36,10 @@ pub fn draw(stage: Stage, show: Show, outcomes: [Outcome]) -> Html {
     """
 }
 
-fn x_at(stage: Stage, at: Int) -> Text {
-  pixels(left + (right - left) * F64(at - stage.start) / F64(stage.end - stage.start))
+fn x_at(stage: Stage, at: Int) -> Text { pixels(left + width_of(stage, at - stage.start)) }
+
+fn width_of(stage: Stage, ms: Int) -> F64 {
+  (right - left) * F64(ms) / F64(stage.end - stage.start)
 }
 
 data Tick { at: Int, label: Text }
@@ -75,12 +78,15 @@ fn load_outline(stage: Stage, show: Show, outcomes: [Outcome]) -> Text {
   outline + "Z"
 }
 
-// A cue's dot swells on its beat.
 fn draw_cue(stage: Stage, outcome: Outcome) -> Html {
-  cue = outcome.cue
-  verdict = outcome.stretches[0].verdict
+  if outcome.verdict() is some(verdict) { return draw_dot(stage, outcome.cue, verdict) }
+  "{outcome.stretches.map(stretch => draw_bar(stage, outcome.cue, stretch))}"
+}
+
+// A cue's dot swells on its beat.
+fn draw_dot(stage: Stage, cue: Cue, verdict: Verdict) -> Html {
   (y, fate) = row_for(verdict)
-  fill = if verdict is :dropped(_) { "#070d1a" } else { cue.color.hex }
+  fill = fill_for(cue, verdict)
 
   """
     <circle cx="{x_at(stage, cue.first_peak())}" cy="{y}" r="4" fill="{fill}" stroke="{cue.color.hex}">
@@ -88,6 +94,26 @@ fn draw_cue(stage: Stage, outcome: Outcome) -> Html {
     {change("r", 10.0, 4.0, stage.timing(cue.first_peak(), 400))}</circle>
 
     """
+}
+
+// Other cues' dots show through a bar.
+fn draw_bar(stage: Stage, cue: Cue, stretch: Stretch) -> Html {
+  span = stretch.span
+  (y, fate) = row_for(stretch.verdict)
+
+  // With no width, even its outline would be left out.
+  width = max(width_of(stage, span.hold), 0.1)
+
+  """
+    <rect x="{x_at(stage, span.peak_at)}" y="{y - 3}" width="{pixels(width)}" height="6"
+      fill="{fill_for(cue, stretch.verdict)}" fill-opacity=".4" stroke="{cue.color.hex}">
+    <title>{cue.name}, line {cue.line}, from {thousandths(span.peak_at)} s to {thousandths(span.end())} s: {fate}</title></rect>
+
+    """
+}
+
+fn fill_for(cue: Cue, verdict: Verdict) -> Text {
+  if verdict is :dropped(_) { "#070d1a" } else { cue.color.hex }
 }
 
 fn row_for(verdict: Verdict) -> (Int, Text) {

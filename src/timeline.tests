@@ -1,3 +1,4 @@
+import ./gardens { between }
 import ./plan { bursts_of, plan }
 import ./show_file
 
@@ -20,8 +21,40 @@ test "a cue that's dropped after the last water is still on the timeline" {
     jet huge nozzles=a at=60s height=99m
     """)
   outcomes = plan(show.pump, show.cues)
-  stage = Stage(show, bursts_of(outcomes))
+  stage = Stage(show, outcomes, bursts_of(outcomes))
   expect stage.end > 60_000
   expect draw(stage, show, outcomes).text().contains("<title>huge, line 4: dropped</title>")
   expect load_outline(stage, show, outcomes) == "M110 750H118.6V700.0H127.2V750.0Z"
+}
+
+// The curtain has to dip for the crown, and to pause for the solo in its last piece.
+fn strip_with(split: Str) -> Text {
+  show = show_file.parse("""
+    pump flow=15l/min head=3m
+    nozzle a x=-1m bore=4mm open=61ms
+    nozzle b x=1m bore=4mm
+    nozzle crown x=0m bore=6mm
+    jet curtain nozzles=a,b at=0s height=2m hold=19s {split}
+    jet big nozzles=crown at=6s height=1m priority=1
+    jet solo nozzles=a at=11s height=1m priority=1
+    """)
+  outcomes = plan(show.pump, show.cues)
+  draw(Stage(show, outcomes, bursts_of(outcomes)), show, outcomes).text()
+}
+
+// The strip runs from -1.2 s to 20 s, so a second is 50 pixels, and the music starts at 170.
+test "a cue in part has a bar for each stretch, and the strip is long enough for its last pause" {
+  strip = strip_with("split=5s")
+  bars = strip.split_text("<rect ").filter(rect => rect.contains("<title>curtain"))
+  expect bars.map(bar => "{bar.cut_text(" height=").0} {between(bar, "<title>", "<")}") == [
+    `x="170.0" y="637" width="250.0" curtain, line 5, from 0.000 s to 5.000 s: in full`,
+    `x="420.0" y="655" width="250.0" curtain, line 5, from 5.000 s to 10.000 s: lowered to 62%`,
+    `x="670.0" y="673" width="450.0" curtain, line 5, from 10.000 s to 19.000 s: dropped`,
+  ]
+
+  expect strip.count("<circle") == 2
+}
+
+test "a split cue with one stretch is drawn as if it weren't split" {
+  expect strip_with("split=10s") == strip_with("")
 }

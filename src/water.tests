@@ -18,8 +18,10 @@ test "the first spray peaks on the beat, and none leaves a shut valve" (jet: Jet
 }
 
 test "all the water stays in the picture, and lands before it repeats" (samples: SampleCues) {
-  bursts = bursts_of(plan(small_pump, cues_of(samples)))
-  stage = Stage(Show { pump: small_pump, tempo: none, nozzles: [nozzle(0)], cues: [] }, bursts)
+  outcomes = plan(small_pump, cues_of(samples))
+  bursts = bursts_of(outcomes)
+  stage =
+    Stage(Show { pump: small_pump, tempo: none, nozzles: [nozzle(0)], cues: [] }, outcomes, bursts)
   for burst in bursts {
     flight = flight_of(burst)
     expect 0.0 < stage.x(flight.to_mm) < F64(width)
