@@ -249,6 +249,32 @@ test "the example plays as README.md says" with scenarios {
   })
 }
 
+const curtain_show: Str = embed "../examples/curtain.show"
+
+test "the example's curtain gives way and comes back, but is dropped without its split"
+    with scenarios {
+  with_tool(() => {
+    write_file("curtain.show", curtain_show)
+    expect run_command("curtain.show --out curtain").stdout == """
+      6 cues: 5 in full, 0 lowered, 0 dropped, 1 in part
+      paused curtain (line 14, from 9.600 s to 11.400 s): even at 40%, nozzle a would be busy with ripple at 9.179 s
+      dipped curtain (line 14, from 11.400 s to 12.000 s) to 41%: any higher, nozzle f would be busy with ripple at 10.970 s
+      dipped curtain (line 14, from 37.800 s to 48.000 s) to 52%: any higher, it would overload the pump at 37.551 s, beside crown
+      paused curtain (line 14, from 67.200 s to 69.000 s): even at 40%, nozzle a would be busy with ripple at 66.779 s
+      dipped curtain (line 14, from 69.000 s to 69.600 s) to 41%: any higher, nozzle f would be busy with ripple at 68.570 s
+      paused curtain (line 14, from 124.800 s to 126.600 s): even at 40%, nozzle a would be busy with ripple at 124.379 s
+      dipped curtain (line 14, from 126.600 s to 127.200 s) to 41%: any higher, nozzle f would be busy with ripple at 126.170 s
+      dipped curtain (line 14, from 153.000 s to 163.200 s) to 52%: any higher, it would overload the pump at 152.751 s, beside crown
+      valves: 86 openings, from -0.631 s to 179.429 s
+      pump: busiest at 37.551 s, with 29.924 of 30.000 l/min
+
+      """
+
+    write_file("whole.show", curtain_show.replace("split=1beat", ""))
+    expect run_command("whole.show").stdout.contains("\ndropped curtain ")
+  })
+}
+
 // All that the command prints and saves for a show.
 data Output { report: Text, openings: List<Opening>, svg: Text }
 
