@@ -58,6 +58,40 @@ fn Garden.add_cue(edit self, name: Str, edit pick: random.Rng) {
   @text.add(" height={height}mm hold={hold}ms priority={priority} floor={floor}%\n")
 }
 
+// A split jet. `start` is its line of the show file, without its times.
+pub data Curtain { start: Text, nozzles: List<Nozzle>, at: Int, hold: Int, split: Int }
+
+// Its split is often the shortest that's allowed, give or take the rounding of its climb.
+pub fn Garden.curtain(self, name: Str, edit pick: random.Rng) -> Curtain {
+  nozzles = copy @nozzles[pick.below(2)..pick.between(2, 3)]
+  height = pick.between(300, 2000)
+  floor = [1, 50, 100][pick.below(3)]
+  climb = 1000.0 * (2.0 * F64(height) / gravity).sqrt() * (1.0 - (F64(floor) / 100.0).sqrt())
+  least = climb.to_int_clamped(0, 1000)
+    + 3
+    + (nozzles.map(nozzle => nozzle.open_delay).max() else 0)
+    + (nozzles.map(nozzle => nozzle.close_delay).max() else 0)
+  split = least + pick.below(2) * pick.below(500)
+  names = nozzles.map(nozzle => nozzle.name).join(",")
+
+  Curtain {
+    start: "jet {name} nozzles={names} height={height}mm floor={floor}% priority={pick.below(2)}",
+    nozzles,
+    at: pick.below(1500),
+    hold: pick.between(201, 201 + 9 * split),
+    split,
+  }
+}
+
+pub fn Curtain.line(self) -> Text { "{@start} at={@at}ms hold={@hold}ms split={@split}ms\n" }
+
+// The line for an ordinary cue that's like the curtain, but holds between these times.
+pub fn Curtain.between(self, from: Int, to: Int) -> Text {
+  "{@start} at={from}ms hold={to - from}ms\n"
+}
+
+pub fn Garden.with_line(self, line: Str) -> Garden { Garden { ..self, text: @text + line } }
+
 pub fn Nozzle.flow(self, speed: F64) -> F64 { pi / 4.0 * @bore * @bore * speed * 0.06 }
 
 // The speed that leaves the nozzle, if the jet is to reach this percent of its height.
@@ -126,8 +160,10 @@ pub fn Garden.openings(self, csv: Str) -> List<Opening> {
 }
 
 // Returns the percent of its height at which the report says that a cue plays, or 0 if it doesn't.
-pub fn Cue.level_in(self, report: Str) -> Int {
-  line = @line_in(report) else return 100
+pub fn Cue.level_in(self, report: Str) -> Int { level_of(@line_in(report)) }
+
+pub fn level_of(setback: Text?) -> Int {
+  line = setback else return 100
   if line.starts_with("dropped") { 0 } else { whole(between(line, ") to ", "%")) }
 }
 
