@@ -61,11 +61,19 @@ fn Garden.add_cue(edit self, name: Str, edit pick: random.Rng) {
 // A split jet. `start` is its line of the show file, without its times.
 pub data Curtain { start: Text, nozzles: List<Nozzle>, at: Int, hold: Int, split: Int }
 
-// Its split is often the shortest that's allowed, give or take the rounding of its climb.
-pub fn Garden.curtain(self, name: Str, edit pick: random.Rng) -> Curtain {
-  nozzles = copy @nozzles[pick.below(2)..pick.between(2, 3)]
+// It often has nozzles of its own, which are added here, so that it can dip and not only pause. Its
+// split is often the shortest that's allowed, give or take the rounding of its climb.
+pub fn Garden.new_curtain(edit self, name: Str, edit pick: random.Rng) -> Curtain {
+  count = pick.between(1, 2)
+  if pick.chance(0.7) {
+    for i in 0..count {
+      @add_nozzle("{name}{i}", 500 * @nozzles.size + 100, edit pick)
+    }
+  }
+
+  nozzles = copy @nozzles.last_items(count)
   height = pick.between(300, 2000)
-  floor = [1, 50, 100][pick.below(3)]
+  floor = [1, 1, 50, 100][pick.below(4)]
   climb = 1000.0 * (2.0 * F64(height) / gravity).sqrt() * (1.0 - (F64(floor) / 100.0).sqrt())
   least = climb.to_int_clamped(0, 1000)
     + 3
@@ -75,7 +83,7 @@ pub fn Garden.curtain(self, name: Str, edit pick: random.Rng) -> Curtain {
   names = nozzles.map(nozzle => nozzle.name).join(",")
 
   Curtain {
-    start: "jet {name} nozzles={names} height={height}mm floor={floor}% priority={pick.below(2)}",
+    start: "jet {name} nozzles={names} height={height}mm floor={floor}% priority={pick.below(4) / 3}",
     nozzles,
     at: pick.below(1500),
     hold: pick.between(201, 201 + 9 * split),

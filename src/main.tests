@@ -291,17 +291,19 @@ fn play(garden: Garden) -> Output {
   }
 }
 
-fn with_curtains(seed: u64) -> Garden {
-  var pick = random.new(seed +% 1)
-  garden = Garden(seed)
-  garden.with_line(
-    garden.curtain("veil", edit pick).line() + garden.curtain("curtain", edit pick).line()
-  )
+fn with_curtains(seed: u64, names: [Str]) -> Garden {
+  var garden = Garden(seed), pick = random.new(seed +% 1)
+  for name in names {
+    curtain = garden.new_curtain(name, edit pick)
+    garden.text.add(curtain.line())
+  }
+
+  garden
 }
 
 test "the saved valves never ask the pump for more than it has" (seed: u64) with scenarios {
   with_tool(() => {
-    garden = each(Garden(seed), with_curtains(seed))
+    garden = each(Garden(seed), with_curtains(seed, ["veil", "curtain"]))
     openings = play(garden).openings
     for opening in openings {
       beside = openings.filter(other => other.is_open(opening.open_at))
@@ -470,10 +472,8 @@ test "a split cue plays and is reported as its pieces would be by themselves" (s
     with scenarios {
   set_time_limit(120s)
   with_tool(() => {
-    var pick = random.new(seed +% 1)
-    plain = Garden(seed)
-    garden = plain.with_line(plain.curtain("veil", edit pick).line())
-    curtain = garden.curtain("curtain", edit pick)
+    var garden = with_curtains(seed, ["veil"]), pick = random.new(seed +% 2)
+    curtain = garden.new_curtain("curtain", edit pick)
     output = play(garden.with_line(curtain.line()))
     stretches = model(garden, curtain)
     if stretches.size == 1 {
@@ -567,7 +567,7 @@ fn check_stream(view: View, opening: Opening, stream: Stream) {
 test "the saved picture's drops fly as the saved valves would throw them" (seed: u64)
     with scenarios {
   with_tool(() => {
-    garden = each(Garden(seed), with_curtains(seed))
+    garden = each(Garden(seed), with_curtains(seed, ["veil", "curtain"]))
     output = play(garden)
     view = view_of(garden, output.svg)
     streams = viewer.streams(output.svg)
