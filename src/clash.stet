@@ -1,4 +1,6 @@
 // Decides whether more shots can play beside the ones that are already booked.
+part proofs/clash
+
 import ./launch { Shot, gravity }
 import ./show { Pump }
 

@@ -38,12 +38,40 @@ pub fn cut(
   })
 }
 
+// The jets go together, and the pieces follow one another through their hold, each with time to
+// close. All but the last have time to change level too.
+pub fn are_well_cut(jets: [Jet], floor: Level, pieces: [Span]) -> Bool {
+  [first, ..] = jets else return false
+  [opening, ..] = pieces else return false
+  least = least_split(jets, floor)
+  close = longest_close(jets)
+
+  jets.all(jet => (jet.peak_at, jet.height, jet.hold) == (first.peak_at, first.height, first.hold))
+    and opening.peak_at == first.peak_at
+    and opening.end() <= first.peak_at + first.hold <= pieces[pieces.size - 1].end()
+    and pieces.all(piece => piece.hold > close)
+    and every i in 1..pieces.size {
+      pieces[i - 1].end() == pieces[i].peak_at and pieces[i - 1].hold >= least
+    }
+}
+
 // A piece at its floor has to open and shut before the next one, in full, is ordered open.
-fn least_split(jets: [Jet], floor: Level) -> Int {
+pub fn least_split(jets: [Jet], floor: Level) -> Int {
+  require jets.size > 0
+
   height = jets[0].height
   longest_open(jets) + longest_close(jets) + climb_ms(height, 100) - climb_ms(height, floor) + 1
 }
 
-pub fn longest_open(jets: [Jet]) -> Delay { jets.map(jet => jet.nozzle.open_delay).max() else 0 }
+pub fn longest_open(jets: [Jet]) -> Delay {
+  claim every jet in jets { jet.nozzle.open_delay <= result }
+  claim jets.is_empty() or any jet in jets { jet.nozzle.open_delay == result }
 
-fn longest_close(jets: [Jet]) -> Delay { jets.map(jet => jet.nozzle.close_delay).max() else 0 }
+  jets.max_by(jet => jet.nozzle.open_delay)?.nozzle.open_delay else 0
+}
+
+pub fn longest_close(jets: [Jet]) -> Delay {
+  claim every jet in jets { jet.nozzle.close_delay <= result }
+
+  jets.max_by(jet => jet.nozzle.close_delay)?.nozzle.close_delay else 0
+}

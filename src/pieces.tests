@@ -59,6 +59,22 @@ test "a last piece that rounding leaves no time to close runs a millisecond more
   expect pieces_of("nozzle c x=0m bore=4mm close=80ms\n{jet}") == [[(0, 82), (82, 81)]]
 }
 
+// A cue is checked as it's made, so pieces that were badly cut would crash this.
+test "splits near the least are cut well, however their times round" (seed: u64) {
+  var pick = random.new(seed)
+  for close in [0, 1, 80] {
+    split = 1000 * (close + 1) + pick.below(2000)
+    hold = 1000 * (close + 1) + pick.below(4 * split)
+    times =
+      "at={thousandths(pick.below(1000))}ms hold={thousandths(hold)}ms split={thousandths(split)}ms"
+    cues = pieces_of(
+      "nozzle c x=0m bore=4mm close={close}ms\njet j nozzles=c height=1m floor=100% {times}"
+    )
+    expect cues[0].size == max(hold / split, 1)
+    expect 0 <= cues[0].sum(piece => piece.1) - hold / 1000 <= 1
+  }
+}
+
 // Water climbs for 782 ms to 3 m, and for 553 ms to half of that.
 test refusal {
   "jet j nozzles=a,b at=0s height=3m hold=3s split=420ms"                => "accepted"

@@ -3,7 +3,7 @@
 import ./clash { is_safe }
 import ./launch { Shot, throws }
 import ./show { Color, Cue, Jet, Pump }
-import ./split { stretches_for }
+import ./split { is_split_fairly, piece_jets, stretches_for }
 import ./stretch { Stretch, follows_verdict, is_paired, shots_of }
 import ./verdict { Verdict, has_true_reason, is_highest, judge }
 
@@ -33,15 +33,22 @@ pub spec fn is_traceable(outcome: Outcome) -> Bool {
   }
 }
 
-// The cue plays as it's written, no higher level would have been safe, and its reason is true.
+// No higher level would have been safe, for the cue or for any of its pieces, and each reason is
+// true.
 pub spec fn is_fair(pump: Pump, ahead: [Shot], outcome: Outcome) -> Bool {
   cue = outcome.cue
-  outcome.stretches[..] is [only]
-    and only.span == cue.span()
-    and only.jets == cue.jets
-    and follows_verdict(only)
-    and is_highest(pump, ahead, cue.jets, cue.floor, only.verdict.level())
-    and has_true_reason(pump, ahead, cue.jets, cue.floor, only.verdict)
+  if outcome.stretches[..] is [only] {
+    only.span == cue.span()
+      and only.jets == cue.jets
+      and follows_verdict(only)
+      and is_highest(pump, ahead, cue.jets, cue.floor, only.verdict.level())
+      and has_true_reason(pump, ahead, cue.jets, cue.floor, only.verdict)
+      and every piece in cue.pieces {
+        is_highest(pump, ahead, piece_jets(cue, piece), cue.floor, only.verdict.level())
+      }
+  } else {
+    outcome.stretches.size > 1 and is_split_fairly(pump, ahead, cue, outcome.stretches)
+  }
 }
 
 // Returns an outcome for each cue, the most important first.
@@ -87,6 +94,7 @@ fn fit(pump: Pump, booked: [Shot], cue: Cue) -> Outcome {
 
   // A lone stretch has this level too, but its first piece's reason may not be the whole cue's.
   whole = Stretch(cue.span(), judge(pump, booked, cue.jets, cue.floor), cue.jets)
+  prove if stretches[..] is [only] { only.verdict.level() == whole.verdict.level() }
   Outcome { cue, stretches: [whole] }
 }
 

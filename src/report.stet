@@ -42,15 +42,34 @@ fn setbacks(show: Show, outcomes: [Outcome]) -> List<Text> {
 
   var found = List<Setback>()
   for rank, outcome in outcomes {
-    for stretch in outcome.stretches {
-      if setback(show, outcomes[..rank], outcome, stretch) is some(text) {
-        found.push(Setback { at: stretch.span.peak_at, line: outcome.cue.line, text })
+    invariant every done in 0..rank {
+      every stretch in outcomes[done].stretches {
+        if setback(show, outcomes[..done], outcomes[done], stretch) returns some(line) {
+          found.any(each => each.text == line)
+        }
       }
     }
+
+    found.extend(setbacks_of(show, outcomes[..rank], outcome))
   }
 
   found.sort_by(each => (each.at, each.line))
   found.map(each => each.text)
+}
+
+fn setbacks_of(show: Show, ahead: [Outcome], outcome: Outcome) -> List<Setback> {
+  claim result.size == outcome.stretches.count(stretch => stretch.verdict is not :full)
+  claim every stretch in outcome.stretches {
+    if setback(show, ahead, outcome, stretch) returns some(line) {
+      result.any(each => each.text == line)
+    }
+  }
+
+  outcome.stretches.filter_map(stretch => Setback {
+    at: stretch.span.peak_at,
+    line: outcome.cue.line,
+    text: try setback(show, ahead, outcome, stretch),
+  })
 }
 
 fn setback(show: Show, ahead: [Outcome], outcome: Outcome, stretch: Stretch) -> Text? {

@@ -1,6 +1,7 @@
 // What a show asks for. Lengths are in millimeters, times in milliseconds from the first beat, and
 // flows in milliliters a minute. The ranges are far beyond any garden, and keep the arithmetic
 // exact.
+import ./pieces { are_well_cut }
 
 pub type Height = Int where 10 <= it <= 100_000
 pub type Position = Int where -1_000_000 <= it <= 1_000_000
@@ -73,7 +74,7 @@ pub data Cue {
   color: Color = :white,
   jets: List<Jet>,
   pieces: List<Span> = [],  // If it's split, each of these takes a level of its own.
-} where jets.size > 0
+} where jets.size > 0 and (pieces.is_empty() or are_well_cut(jets, floor, pieces))
 
 pub fn Cue.first_peak(self) -> Time { @jets[0].peak_at }
 
