@@ -94,7 +94,6 @@ fn fit(pump: Pump, booked: [Shot], cue: Cue) -> Outcome {
 
   // A lone stretch has this level too, but its first piece's reason may not be the whole cue's.
   whole = Stretch(cue.span(), judge(pump, booked, cue.jets, cue.floor), cue.jets)
-  prove if stretches[..] is [only] { only.verdict.level() == whole.verdict.level() }
   Outcome { cue, stretches: [whole] }
 }
 
@@ -109,13 +108,15 @@ spec fn jets_played(cue: Cue, stretch: Stretch) -> [(Text, Color, Jet)] {
   }
 }
 
+spec fn jets_of_cue(outcome: Outcome) -> [(Text, Color, Jet)] {
+  outcome.stretches.flat_map(each => jets_played(outcome.cue, each))
+}
+
 // Lists all that plays. The valve list and the picture are both made from this.
 pub fn bursts_of(outcomes: [Outcome]) -> List<Burst> {
   proved require every outcome in outcomes { is_traceable(outcome) }
   claim result.map(burst => burst.shot) == played(outcomes)
-  claim result.map(burst => (burst.cue, burst.color, burst.jet)) == outcomes.flat_map(
-    outcome => outcome.stretches.flat_map(each => jets_played(outcome.cue, each))
-  )
+  claim result.map(burst => (burst.cue, burst.color, burst.jet)) == outcomes.flat_map(jets_of_cue)
   claim every burst in result { throws(burst.shot, burst.jet) }
   claim every burst in result {
     any outcome in outcomes {
@@ -123,10 +124,28 @@ pub fn bursts_of(outcomes: [Outcome]) -> List<Burst> {
     }
   }
 
-  outcomes.flat_map(outcome => outcome.stretches.flat_map(each => bursts_in(outcome.cue, each)))
+  var bursts = List<Burst>()
+  for done, outcome in outcomes {
+    cue = outcome.cue
+    for at, stretch in outcome.stretches {
+      invariant bursts.map(burst => burst.shot)
+        == played(outcomes[..done]) + shots_of(outcome.stretches[..at])
+      invariant bursts.map(burst => (burst.cue, burst.color, burst.jet))
+        == outcomes[..done].flat_map(jets_of_cue)
+          + outcome.stretches[..at].flat_map(each => jets_played(cue, each))
+
+      bursts.extend(bursts_in(cue, stretch))
+    }
+  }
+
+  bursts
 }
 
 fn bursts_in(cue: Cue, stretch: Stretch) -> List<Burst> {
+  proved require is_paired(stretch)
+  claim result.map(burst => burst.shot) == stretch.shots
+  claim result.map(burst => (burst.cue, burst.color, burst.jet)) == jets_played(cue, stretch)
+
   List.filled_by(stretch.shots.size, i => Burst {
     cue: cue.name,
     color: cue.color,

@@ -114,6 +114,8 @@ pub fn stretches_for(pump: Pump, booked: [Shot], cue: Cue) -> List<Stretch> {
   var stretches = List<Stretch>()
   for i, run in runs {
     invariant stretches.size == i
+
+    // This is all that the lemmas below know of a stretch.
     invariant every j in 0..i { plays(cue, runs, j, stretches[j]) }
 
     proof least_split_is_enough(pump, booked, cue, runs, i)

@@ -8,6 +8,11 @@ pub type Verdict = full | lowered(Level, Clash) | dropped(Clash)
 
 // Returns none if nothing plays.
 pub fn Verdict.level(self) -> Level? {
+  // The plan's claims are about this level, and the report gives the verdict's own.
+  claim (result is none) == (self is :dropped(_))
+  claim if self is :lowered(level, _) { result == level }
+  claim if self is :full { result == 100 }
+
   match self {
     :full => 100
     :lowered(level, _) => level

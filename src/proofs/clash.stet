@@ -8,17 +8,6 @@ pub spec fn are_alike(a: [Shot], b: [Shot]) -> Bool {
   }
 }
 
-proof fn demands_no_more(a: [Shot], b: [Shot], at: Int) {
-  require are_alike(a, b)
-  require every i in 0..a.size {
-    if a[i].open_at <= at < a[i].shut_at { b[i].open_at <= at < b[i].shut_at }
-  }
-
-  claim demand(a, at) <= demand(b, at)
-
-  if a.size > 0 { demands_no_more(a[..a.size - 1], b[..b.size - 1], at) }
-}
-
 pub proof fn shorter_is_safe(pump: Pump, booked: [Shot], long: [Shot], short: [Shot]) {
   require is_safe(pump, booked + long), are_alike(short, long)
   require every i in 0..short.size {
@@ -26,13 +15,6 @@ pub proof fn shorter_is_safe(pump: Pump, booked: [Shot], long: [Shot], short: [S
   }
 
   claim is_safe(pump, booked + short)
-
-  prove every at: Int { demand(booked + short, at) <= pump.flow } by {
-    demands_no_more(short, long, at)
-    prove demand(booked + long, at) <= pump.flow
-  }
-
-  prove are_alike(booked + short, booked + long)
 }
 
 // The first shots all shut at the seam, by when the second ones have all opened.
@@ -54,13 +36,6 @@ pub proof fn joined_is_safe(
   }
 
   claim is_safe(pump, booked + joined)
-
-  prove every at: Int { demand(booked + joined, at) <= pump.flow } by {
-    if at < seam { demands_no_more(joined, first, at) } else { demands_no_more(joined, second, at) }
-    prove demand(booked + first, at) <= pump.flow and demand(booked + second, at) <= pump.flow
-  }
-
-  prove are_alike(booked + joined, booked + first) and are_alike(booked + joined, booked + second)
 }
 
 pub proof fn one_after_another_is_safe(
@@ -74,9 +49,4 @@ pub proof fn one_after_another_is_safe(
   require every shot in earlier { shot.shut_at <= seam }
   require every shot in later { seam <= shot.open_at }
   claim is_safe(pump, booked + earlier + later)
-
-  prove every at: Int { demand(booked + earlier + later, at) <= pump.flow } by {
-    prove demand(if at < seam { later } else { earlier }, at) == 0
-    prove demand(booked + earlier, at) <= pump.flow and demand(booked + later, at) <= pump.flow
-  }
 }

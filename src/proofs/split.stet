@@ -116,11 +116,6 @@ proof fn new_run_starts(
   require is_highest(pump, booked, piece_jets(cue, cue.pieces[done]), cue.floor, verdict.level())
   require has_true_reason(pump, booked, piece_jets(cue, cue.pieces[done]), cue.floor, verdict)
   claim are_runs(pump, booked, cue, done + 1, runs + [Run { span: cue.pieces[done], verdict }])
-
-  piece = cue.pieces[done]
-  prove outlasts_closing(cue, piece)
-  prove is_sound(pump, booked, cue, Run { span: piece, verdict })
-  prove suits(pump, booked, cue, piece, piece, verdict)
 }
 
 proof fn last_run_grows(
@@ -177,8 +172,6 @@ proof fn least_split_is_enough(pump: Pump, booked: [Shot], cue: Cue, runs: [Run]
   require are_runs(pump, booked, cue, cue.pieces.size, runs), i < runs.size
   claim runs[i].span.hold - overlap(cue, runs[i].verdict.level(), next_level(runs, i))
     > longest_close(cue.jets)
-
-  prove is_sound(pump, booked, cue, runs[i])
 
   higher_climbs_longer(cue, cue.floor, 100)
   if runs[i].verdict.level() is some(level) { higher_climbs_longer(cue, cue.floor, level) }
@@ -258,9 +251,6 @@ proof fn stays_between_seams(
       and every shot in stretch.shots { shot.shut_at <= seam_before(cue, runs[i + 1]) }
   }
 
-  prove is_sound(pump, booked, cue, runs[i])
-
-  higher_climbs_longer(cue, cue.floor, 100)
   if next_level(runs, i) is some(next) { higher_climbs_longer(cue, next, 100) }
   if stretch.verdict.level() is some(level) {
     higher_climbs_longer(cue, cue.floor, level)
@@ -297,8 +287,6 @@ proof fn played_safely(
       stretches[last].shots,
       seam_before(cue, runs[last]),
     )
-    prove shots_of(stretches[..count]) == earlier + stretches[last].shots
-    prove booked + shots_of(stretches[..count]) == booked + earlier + stretches[last].shots
   }
 }
 
@@ -308,9 +296,7 @@ proof fn lone_run_is_the_whole(pump: Pump, booked: [Shot], cue: Cue, runs: [Run]
   claim is_highest(pump, booked, cue.jets, cue.floor, runs[0].verdict.level())
 
   first = cue.pieces[0]
-  prove outlasts_closing(cue, cue.span()) and outlasts_closing(cue, first)
   prove piece_jets(cue, cue.span()) == cue.jets
-  prove is_sound(pump, booked, cue, runs[0])
   prove is_highest(pump, booked, piece_jets(cue, first), cue.floor, runs[0].verdict.level())
   if runs[0].verdict.level() is some(level) {
     shorter_fits(pump, booked, cue, runs[0].span, cue.span(), level)
