@@ -57,13 +57,35 @@ List the tempo and the nozzles above the cues that use them. The tempo is needed
 | `jet NAME` | `height` | The nozzles all peak together at this height |
 | `wave NAME` | `step`, `height` | They peak in turn, `step` apart. `1m..2m` runs from the first height to the last |
 | `jet`, `wave` | `floor` | The least share of its height that's worth playing, 50% by default |
+| `jet`, `meet` | `split` | Cuts its hold into pieces this long, so that it gives way only where it has to |
 | `meet NAME` | | Two arcs peak at one point, whose height follows from the tilts. It's never lowered |
 
 Lengths take `m`, `cm` or `mm`, and heights are from 1 cm to 100 m. Times take `s` or `ms`, up to 24
-hours, and `hold` and `step` also take `beats`. A name has letters, digits, `_` and `-`.
+hours, and `hold`, `step` and `split` also take `beats`. A name has letters, digits, `_` and `-`.
 
 A cue that doesn't fit is lowered as a whole, a percent at a time. If it doesn't fit at its floor,
 it's dropped. NOTES.md lists what's assumed about the pump, the valves and the water.
+
+## A long cue that gives way and comes back
+
+    jet curtain nozzles=a,b,c,d,e,f beat=1 height=1.6m hold=300beats split=1beat floor=40%
+
+With `split`, a hold is cut into as many whole pieces as fit, and the last also takes what's left
+over. Each piece takes the highest percent that fits, or pauses if its floor doesn't. A meet only
+pauses. Neighbors with one percent play as one stretch, which opens each valve once and peaks on its
+first piece's beat. A stretch ends a little early if its valves have to shut for the next one.
+
+examples/curtain.show has this curtain. Its report begins:
+
+    6 cues: 5 in full, 0 lowered, 0 dropped, 1 in part
+    paused curtain (line 14, from 9.600 s to 11.400 s): even at 40%, nozzle a would be busy with ripple at 9.179 s
+    dipped curtain (line 14, from 11.400 s to 12.000 s) to 41%: any higher, nozzle f would be busy with ripple at 10.970 s
+
+The valve list's `peak_s` is the stretch's peak, and the strip has a bar for each stretch. A cue
+with only one stretch plays and is reported as if it had no `split`.
+
+A cue can have up to 10,000 pieces, which must all peak within 24 hours. A `split` has to be long
+enough for the valves to change level, and if it isn't, the message gives the least that would do.
 
 ## What's proved, and what's only tested
 
@@ -73,14 +95,20 @@ These are proved for every show, once its numbers have been read:
   more than its head. A jet's flow is its bore's area times its speed. It's never counted as less,
   and never as more by over 1 ml/min and about a ten-millionth.
 - **The beat.** Every jet that plays, lowered or not, peaks within 0.61 ms of its time at the speed
-  that its valve is given, and runs for its `hold`. Its upward speed is within 1 mm/s of what the
-  planned share of its height needs.
-- **Who gives way.** Every cue gets one verdict. It plays at the highest percent that fits beside
-  the cues ahead of it, and is dropped only if nothing down to its floor fits. None of those is less
-  important, and equal cues keep their order.
-- **The report.** It has one line for each cue that was lowered or dropped, with the cue's name and
-  the percent that it was lowered to. The clash behind the line's reason would really happen, at
-  that valve and time, one percent higher or at a dropped cue's floor. Its rivals are just the cues
+  that its valve is given, and runs for its `hold`, or for its stretch if its cue is in part. Its
+  upward speed is within 1 mm/s of what the planned share of its height needs.
+- **Who gives way.** Every cue gets one verdict, or one for each of its stretches. It plays at the
+  highest percent that fits beside the cues ahead of it, and is dropped only if nothing down to its
+  floor fits. None of those is less important, and equal cues keep their order.
+- **Split cues.** Each piece has the highest percent that fits it beside the cues ahead, and pauses
+  only if nothing down to its floor fits. Stretches follow one another with no gap, and neighbors
+  differ in percent. Each peaks at its first piece's time, and has shut before the next one opens.
+  It ends early only if it then shuts just as that one opens, and still has time to close. A cue
+  with one stretch keeps the jets that it was written with, and is judged whole.
+- **The report.** It has one line for each cue that was lowered or dropped, and for each dip and
+  pause, with the cue's name and the percent that it was lowered to. The clash behind the line's
+  reason would really happen, at that valve and time, one percent higher or at the floor of what was
+  dropped or paused. For a stretch, it would happen to the first piece. Its rivals are just the cues
   ahead that have that valve, or are drawing on the pump, at that time. If there are none, the cue
   would have had the same clash in a show of its own. That the reason's words give that nozzle, time
   and rivals is only tested.
@@ -94,26 +122,31 @@ These are proved for every show, once its numbers have been read:
   meanwhile. A run that succeeds has printed the whole report, and with `--out` has saved both.
 
 The proofs stop at the physics that NOTES.md assumes, and take a nozzle's direction as it's given,
-in millionths. They don't say that a run can't crash or fail. The ranges of a show's numbers, and
-that a `hold` outlasts its valve's `close`, are checked as the file is read. Reading rounds a beat
-and an `open` delay to the millisecond, and each can move a real peak by half of one more.
+in millionths. They don't say that a run can't crash or fail. The ranges of a show's numbers,
+that a `hold` outlasts its valve's `close`, and that a cue's pieces fill its hold and are long enough
+to change level, are checked as the file is read. Reading rounds a beat and an `open` delay to the
+millisecond, and each can move a real peak by half of one more.
 
 These are only tested:
 
 - Reading the show file: beats, units and their rounding, a tilt's sine and cosine, the shapes of
   waves, that each jet gets its figure's time and height, that cues are listed as they're written,
   and that a meet can't be lowered.
+- Cutting a hold: how many pieces there are, that they're `split` apart, and which splits are refused.
+- That a cue with one stretch has the very same reason and picture as without `split`.
 - That rounding never spares the pump, and doesn't make equal jets clash when one follows another.
-- The report's wording and order, the line and time that it gives for a cue, and its totals.
+- The report's wording and order, the line and times that it gives for a cue, and its totals.
 - That two arcs' real drops meet on the beat, at generated tilts, spacings and delays. Rounding
   leaves them apart by a few millimeters, and by more if they're fast or lean far.
 - The animation. For generated shows with leaning nozzles and lowered jets, a test plays the saved
   SVG's paths and timings beside the water that the saved valve list would throw. It follows the
-  first drop of each spray, and only keeps the others near it. No test runs a browser.
+  first drop of each spray, and only keeps the others near it. Another reads back a strip's bars.
+  No test runs a browser.
 - That both files are saved under their names, each whole through a kill, a power cut or a full disk,
   and that neither those nor a second run leaves a picture beside another show's valve list.
 
 src/main.tests runs generated shows through the command, and checks the valve list, each reason and
-the picture with physics of its own. test/long_show.py runs an hour of 6,000 crowded cues, which
-takes about 3 seconds, and audits the saved valve list against the report's verdicts. Nothing here
-has been tried on a real fountain.
+the picture with physics of its own. It also compares split cues with their pieces, each run as an
+ordinary cue. test/long_show.py runs an hour of 6,000 crowded cues, which takes about 3 seconds, and
+audits the saved valve list against the report's verdicts. test/long_curtain.py does the same for a
+curtain of 10,000 pieces. Nothing here has been tried on a real fountain.
