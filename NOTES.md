@@ -2,18 +2,25 @@
 
 ## Open questions about the spec
 
-None.
+1. **What should a flush do if the pump can't supply every nozzle at once at its height?** The ticket
+   has them all throw that height together, which would break rule 1. For now they stay together
+   and are lowered, and the report says so. A lower flush moves less water, so it may need a longer
+   `hold`. The nozzles could instead take turns in groups, with a longer wait, or the line could be
+   refused.
 
 ## Rules that must always hold
 
 1. My open valves never demand more flow or more pressure than my pump supplies, even as a split
-   cue changes level.
+   cue changes level, or during the flush.
 2. Every jet that plays peaks on its beat, even if it was lowered. So does every stretch.
 3. A cue never gives way to a less important one, and is lowered no further than it has to be. A
    split cue is lowered or paused only in the pieces that don't fit beside the cues ahead.
 4. I'm told about every cue that was lowered or dropped, and every dip and pause, and why.
 5. Every valve opening has exactly one closing, and a valve has shut before it's opened again.
 6. The animation shows what the valve list would do.
+7. The flush changes no cue. Each one plays, and is reported, exactly as it would without it.
+8. The flush has shut at least a second before the music starts, and before any cue's valve is
+   ordered open.
 
 ## Other rules
 
@@ -69,3 +76,19 @@ None.
 - A `split`, rounded down to the millisecond, has to exceed the nozzles' longest `open`, plus their
   longest `close`, plus the extra time that the water climbs in full over its floor. That holds even
   if the cue has only one piece.
+
+### The flush
+
+- A `flush` line covers every nozzle, wherever it's listed and even if no cue uses it. With no
+  nozzles, it does nothing. Its `height` and `hold` are required, and are read as a jet's are.
+- All the nozzles' water leaves at one moment and runs for `hold`. They finish shutting exactly one
+  second before the cues' first order to open, or at -1 s if that's earlier or no cue plays.
+- If the pump lacks the flow or the head for that, they're all lowered to the highest percent that
+  it can supply, and keep their `hold` and the time when they shut. If even 1% is too much, the flush
+  is dropped. Either way the cues play, and the report's second line says why, in a cue's words.
+- Its rows in the valve list have `flush` as their cue, and its first drop's peak as `peak_s`. A cue
+  may still be named `flush`.
+- The report's first line doesn't count it, and the strip has no dot or bar for it. The `valves:` and
+  `pump:` lines and the strip's pump load include it, and the animation plays it in white.
+- It's a mistake to have a second `flush` line, or a `hold` that's no longer than some nozzle's
+  `close`. The message names that `flush` line.
