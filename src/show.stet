@@ -80,7 +80,16 @@ pub fn Cue.first_peak(self) -> Time { @jets[0].peak_at }
 
 pub fn Cue.span(self) -> Span { Span { peak_at: @first_peak(), hold: @jets[0].hold } }
 
-pub data Show { pump: Pump, tempo: Tempo?, nozzles: List<Nozzle>, cues: List<Cue> }
+// Every nozzle throws this jet before the music starts, to clear the air from its pipe.
+pub data Flush { line: Size, height: Height, hold: Time }
+
+pub data Show {
+  pump: Pump,
+  tempo: Tempo?,
+  nozzles: List<Nozzle>,
+  cues: List<Cue>,
+  flush: Flush? = none,
+}
 
 // The plan knows a valve by its number, and the valve list and the report by its nozzle's name.
 // This says that they agree.

@@ -4,7 +4,7 @@ import ./fields { ExactTime, Field, Fields, Nanos, mistake, nanos_per_ms, neares
 import ./figure { Figure, Part }
 import ./pieces { cut }
 import ./show {
-  Cue, Jet, Nozzle, Pump, Show, Tempo, Time, aim_for, are_distinct, is_listed, is_wired,
+  Cue, Flush, Jet, Nozzle, Pump, Show, Tempo, Time, aim_for, are_distinct, is_listed, is_wired,
 }
 
 const default_floor = 50
@@ -15,6 +15,9 @@ pub data InvalidShow { line: Size?, message: Text }
 
 pub fn parse(text: Str) -> Show {
   claim if succeeds { is_wired(result) }
+  claim if succeeds and result.flush is some(flush) {
+    every nozzle in result.nozzles { flush.hold > nozzle.close_delay }
+  }
 
   var draft = Draft {}
   for index, line in text.trim_prefix("\u{feff}").lines() {
@@ -24,7 +27,16 @@ pub fn parse(text: Str) -> Show {
   }
 
   pump = draft.pump else fail InvalidShow { line: none, message: "the show has no pump line" }
-  Show { pump, tempo: draft.tempo, nozzles: draft.nozzles.values(), cues: draft.cues }
+  nozzles = draft.nozzles.values()
+
+  // This has to wait for the last line, since the flush also covers the nozzles below it.
+  if draft.flush is some(flush) and nozzles.max_by(nozzle => nozzle.close_delay) is some(slowest) {
+    check_hold(flush.hold, slowest) catch e {
+      fail InvalidShow { line: flush.line, message: e.message }
+    }
+  }
+
+  Show { pump, tempo: draft.tempo, nozzles, cues: draft.cues, flush: draft.flush }
 }
 
 type CueKind = jet | wave | meet
@@ -35,6 +47,7 @@ type Draft {
   tempo: Tempo? = none,
   nozzles: Map<Text, Nozzle> = Map(),
   cues: List<Cue> = [],
+  flush: Flush? = none,
 }
   claim every name, nozzle in @nozzles { nozzle.name == name }
   claim are_distinct(@nozzles.values())
@@ -53,9 +66,11 @@ fn Draft.add_line(edit self, line: Str, number: Size) {
     ["tempo", ..] => fail mistake("expected one number of beats a minute, as in: tempo 96")
     ["pump", ..] => @set_pump(Fields(words[1..]))
     ["nozzle", ..] => @add_nozzle(name_in(words), Fields(words[2..]))
+    ["flush", ..] => @set_flush(number, Fields(words[1..]))
     else => {
-      kind = CueKind.from_name(words[0])
-        else fail mistake("expected tempo, pump, nozzle, jet, wave or meet, but found {words[0]}")
+      kind = CueKind.from_name(words[0]) else fail mistake(
+        "expected tempo, pump, nozzle, flush, jet, wave or meet, but found {words[0]}"
+      )
       @add_cues(kind, name_in(words), number, Fields(words[2..]))
     }
   }
@@ -92,6 +107,15 @@ fn Draft.add_nozzle(edit self, name: Str, take fields: Fields) {
 
   valve = @nozzles.size
   @nozzles[name] = Nozzle { name, valve, x, aim: aim_for(tilt), bore, open_delay, close_delay }
+}
+
+fn Draft.set_flush(edit self, line: Size, take fields: Fields) {
+  if @flush is not none { fail mistake("the show already has a flush") }
+  height = fields.required("height").height()
+  hold = fields.required("hold").duration(@tempo) / nanos_per_ms  // It goes down, as a jet's does.
+  fields.finish()
+
+  @flush = Flush { line, height, hold }
 }
 
 // A line that lists several moments makes a cue for each, and each one competes by itself.
@@ -167,11 +191,14 @@ fn jet(part: Part, moment: Nanos, hold_nanos: Nanos) -> Jet {
   // The gap between two peaks may be rounded down, so a hold has to be, or it could run into a jet
   // that was written to follow it.
   hold = hold_nanos / nanos_per_ms
+  check_hold(hold, nozzle)
+  Jet { nozzle, peak_at, height: part.height, hold }
+}
+
+fn check_hold(hold: Time, nozzle: Nozzle) {
   if hold <= nozzle.close_delay {
     fail mistake(
       "a hold of {hold}ms is too short, since {nozzle.name} takes {nozzle.close_delay}ms to close"
     )
   }
-
-  Jet { nozzle, peak_at, height: part.height, hold }
 }

@@ -108,6 +108,27 @@ test "a meet finds its own height, and is never lowered" {
   expect cue.floor == 100
 }
 
+test "a flush's height and hold are read as a jet's are" {
+  fields = "height={each("30cm", "0.3009m")} hold={each("2s", "121.9ms", "1.333333beats")}"
+  show = parse("{garden}flush {fields}\njet j nozzles=a at=0s {fields}")
+  thrown = show.cues[0].jets[0]
+  expect show.flush == Flush { line: 5, height: thrown.height, hold: thrown.hold }
+}
+
+test "a second flush is refused at its own line" {
+  expect parse("{garden}flush height=30cm hold=2s\nflush height=30cm hold=1s") fails InvalidShow {
+    line: some(6),
+    message: "the show already has a flush",
+  }
+}
+
+test "a flush that's too short for a nozzle below it is refused at its own line" {
+  below = "nozzle c x=0m bore=4mm close=200ms\nnozzle d x=2m bore=4mm close=300ms"
+  expect refusal("flush height=30cm hold={each("300ms", "300.9ms")}\n{below}")
+    == "a hold of 300ms is too short, since d takes 300ms to close"
+  expect refusal("flush height=30cm hold=301ms\n{below}") == "accepted"
+}
+
 test "a show needs a pump" {
   expect parse("") fails InvalidShow { line: none, message: "the show has no pump line" }
 }
@@ -121,7 +142,7 @@ test refusal {
   "nozzle a x=0m bore=5mm"                      => "there's already a nozzle named a"
   "nozzle c,d"                                  => "c,d isn't a name: use letters, digits, _ and -, and don't start with -"
   "nozzle c x=0m bore=5mm tilt=90deg"           => "tilt=90deg must be from -80deg to 80deg"
-  "geyser g"                                    => "expected tempo, pump, nozzle, jet, wave or meet, but found geyser"
+  "geyser g"                                    => "expected tempo, pump, nozzle, flush, jet, wave or meet, but found geyser"
   "jet j nozzles=c beat=1 height=1m"            => "no nozzle named c is listed above"
   "jet j nozzles=a,a beat=1 height=1m"          => "a nozzle can't throw two jets at once"
   "jet j nozzles=a height=1m"                   => "give either beat= or at="
@@ -132,6 +153,10 @@ test refusal {
   "wave w nozzles=a beat=1 step=1s height=1m"   => "a wave needs at least two nozzles"
   "wave w nozzles=a,b beat=2 step=86400s height=1m" => "the cue runs past 24 hours"
   "wave w nozzles=a,b at=1s step=1s height=1m...2m" => "height=1m...2m has too many dots: write a range as 1m..2m or 1m..0.2m"
+  "flush height=30cm"                           => "hold= is missing"
+  "flush hold=2s"                               => "height= is missing"
+  "flush height=30cm hold=120ms"                => "a hold of 120ms is too short, since a takes 120ms to close"
+  "flush height=30cm hold=2s color=red"         => "color=red doesn't belong on this line"
   "meet m nozzles=a beat=1"                     => "a meet needs exactly two nozzles"
   "meet m nozzles=a,b beat=1"                   => "a and b don't lean toward each other, so their arcs can't meet"
   "meet m nozzles=a,b beat=1 floor=50%"         => "floor=50% doesn't belong on this line"
