@@ -3,7 +3,7 @@ import ./clash { Clash, is_in_use, would_happen }
 import ./launch { Shot }
 import ./load
 import ./plan { Outcome, played }
-import ./show { Pump, Show, Time, thousandths }
+import ./show { PeakTime, Pump, Show, thousandths }
 import ./stretch { Stretch, shots_of }
 
 pub fn report(show: Show, outcomes: [Outcome]) -> Text {
@@ -28,7 +28,7 @@ fn tally(outcomes: [Outcome]) -> Text {
 }
 
 // A line of the report, and the time and the line of the show file that it's sorted by.
-data Setback { at: Time, line: Size, text: Text }
+data Setback { at: PeakTime, line: Size, text: Text }
 
 // Returns a line for each stretch that gave way, by time.
 fn setbacks(show: Show, outcomes: [Outcome]) -> List<Text> {

@@ -13,6 +13,9 @@ pub type Capacity = Int where 1 <= it <= 1_000_000_000
 pub type Priority = Int where -1_000_000 <= it <= 1_000_000
 pub type Tempo = Int where 1000 <= it <= 1_000_000  // Thousandths of a beat a minute.
 
+// When a jet peaks. The flush can be a whole hold before the music, and so before any cue.
+pub type PeakTime = Int where -172_800_000 <= it <= 86_400_000
+
 // A percentage of the height that a cue asks for.
 pub type Level = Int where 1 <= it <= 100
 
@@ -45,7 +48,7 @@ pub data Nozzle {
 
 // One burst of water, whose first drop should peak at `peak_at`. It runs for longer than its valve
 // takes to close, so that the order to close comes after the valve has opened.
-pub data Jet { nozzle: Nozzle, peak_at: Time, height: Height, hold: Time }
+pub data Jet { nozzle: Nozzle, peak_at: PeakTime, height: Height, hold: Time }
   where hold > nozzle.close_delay
 
 // The light that a cue's water is drawn in.
@@ -61,7 +64,7 @@ pub table Color | hex: Str {
 }
 
 // A part of a cue's hold, which begins with a peak.
-pub data Span { peak_at: Time, hold: Time }
+pub data Span { peak_at: PeakTime, hold: Time }
 
 pub fn Span.end(self) -> Int { @peak_at + @hold }
 
@@ -76,7 +79,7 @@ pub data Cue {
   pieces: List<Span> = [],  // If it's split, each of these takes a level of its own.
 } where jets.size > 0 and (pieces.is_empty() or are_well_cut(jets, floor, pieces))
 
-pub fn Cue.first_peak(self) -> Time { @jets[0].peak_at }
+pub fn Cue.first_peak(self) -> PeakTime { @jets[0].peak_at }
 
 pub fn Cue.span(self) -> Span { Span { peak_at: @first_peak(), hold: @jets[0].hold } }
 
