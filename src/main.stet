@@ -4,8 +4,9 @@ import io
 import system
 import ./clash { is_safe }
 import ./picture
-import ./plan { Outcome, bursts_of, is_traceable, plan, played }
+import ./plan { bursts_of, is_traceable, played }
 import ./report { report }
+import ./schedule { Schedule }
 import ./show { Show, is_listed, is_wired }
 import ./show_file
 import ./valves { valve_list }
@@ -33,14 +34,11 @@ claim never uses files except [files.read, save]
 fn run(options: Options) {
   // The files and the report all come from one plan, which is that of the show that was read.
   claim before save(_, _, saved, planned) {
-    last show_file.parse returned parsed
-      and parsed == saved
-      and planned == plan(saved.pump, saved.cues)
+    last show_file.parse returned parsed and parsed == saved and planned == Schedule(saved)
   }
 
   claim if succeeds {
-    last show_file.parse returned parsed
-      and io.printed() == report(parsed, plan(parsed.pump, parsed.cues)).bytes
+    last show_file.parse returned parsed and io.printed() == report(parsed, Schedule(parsed)).bytes
   }
 
   claim if succeeds and options.out is not none { save returned _ }
@@ -51,35 +49,41 @@ fn run(options: Options) {
     fail Failure.invalid_show("{place}{e.message}")
   }
 
-  outcomes = plan(show.pump, show.cues)
+  schedule = Schedule(show)
   if options.out is some(folder) {
-    save(folder.path(), options.show.path(), show, outcomes) catch e {
+    save(folder.path(), options.show.path(), show, schedule) catch e {
       fail Failure.write_failed("{e}")
     }
   }
 
-  io.with_stdout(print => print(report(show, outcomes))) catch e {
+  io.with_stdout(print => print(report(show, schedule))) catch e {
     fail Failure.write_failed("the report is incomplete: {e}")
   }
 }
 
-fn save(folder: Path, source: Path, show: Show, outcomes: [Outcome]) {
-  proved require is_safe(show.pump, played(outcomes))
-  proved require every outcome in outcomes { is_traceable(outcome) and show.cues.has(outcome.cue) }
+fn save(folder: Path, source: Path, show: Show, schedule: Schedule) {
+  proved require is_safe(show.pump, played(schedule.outcomes()))
+  proved require every outcome in schedule.cues { show.cues.has(outcome.cue) }
+  proved require every outcome in schedule.outcomes() {
+    is_traceable(outcome) and every jet in outcome.cue.jets { is_listed(jet.nozzle, show.nozzles) }
+  }
+
   proved require is_wired(show)
   claim never uses files except [files.read, io.make_folders, io.lock, io.save]
   claim before io.save(_, bytes, _) {
-    bytes == valve_list(bursts_of(outcomes)).bytes
-      or bytes == picture.draw(show, outcomes).bytes
+    bytes == valve_list(bursts_of(schedule.outcomes())).bytes
+      or bytes == picture.draw(show, schedule).bytes
       or bytes == picture.unfinished.bytes
   }
 
   claim if succeeds {
-    any io.save(_, bytes, _) returned _ { bytes == valve_list(bursts_of(outcomes)).bytes }
+    any io.save(_, bytes, _) returned _ {
+      bytes == valve_list(bursts_of(schedule.outcomes())).bytes
+    }
   }
 
   claim if succeeds {
-    any io.save(_, bytes, _) returned _ { bytes == picture.draw(show, outcomes).bytes }
+    any io.save(_, bytes, _) returned _ { bytes == picture.draw(show, schedule).bytes }
   }
 
   valves: Path = "{folder}/valves.csv"
@@ -90,13 +94,13 @@ fn save(folder: Path, source: Path, show: Show, outcomes: [Outcome]) {
     fail WouldOverwriteShow {}
   }
 
-  bursts = bursts_of(outcomes)
+  bursts = bursts_of(schedule.outcomes())
   prove every burst in bursts { is_listed(burst.jet.nozzle, show.nozzles) }
 
   // The old picture goes first, so that no failure can leave it beside the new valve list.
   io.save(animation, picture.unfinished)
   io.save(valves, valve_list(bursts))
-  io.save(animation, picture.draw(show, outcomes))
+  io.save(animation, picture.draw(show, schedule))
 }
 
 // Prints the message on standard error, with any control characters escaped, and returns the code.

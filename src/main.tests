@@ -234,6 +234,54 @@ test "a split that's too short, or on a wave, exits with 1" with scenarios {
   })
 }
 
+const pair = """
+  nozzle a x=-1m bore=4mm open=60ms close=80ms
+  nozzle b x=1m bore=4mm open=100ms close=120ms
+
+  """
+
+test "a flush opens and closes each nozzle before the first cue" with scenarios {
+  with_tool(() => {
+    cue = "jet hello nozzles=a at=0s height=2m"
+    write_file("flushed", "pump flow=40l/min head=3m\n{pair}flush height=30cm hold=2s\n{cue}")
+    expect run_command("flushed --out out").stdout == """
+      1 cue: 1 in full, 0 lowered, 0 dropped
+      valves: 3 openings, from -3.799 s to -0.139 s
+      pump: busiest at -0.699 s, with 4.723 of 40.000 l/min
+
+      """
+
+    expect saved_in("out").0 == """
+      time_s,nozzle,action,speed_m_per_s,flow_l_per_min,cue,peak_s
+      -3.799,b,open,2.426,1.830,flush,-3.452
+      -3.759,a,open,2.426,1.830,flush,-3.452
+      -1.819,b,close,0.000,0.000,flush,-3.452
+      -1.779,a,close,0.000,0.000,flush,-3.452
+      -0.699,a,open,6.264,4.723,hello,0.000
+      -0.219,a,close,0.000,0.000,hello,0.000
+
+      """
+  })
+}
+
+test "a mistake in a flush exits with 1, and names its line" with scenarios {
+  with_tool(() => {
+    (lines, message) = each(
+      (
+        "{pair}flush height=30cm hold=2s\nflush height=30cm hold=1s",
+        "line 5: the show already has a flush",
+      ),
+      (
+        "flush height=30cm hold=120ms\n{pair}",
+        "line 2: a hold of 120ms is too short, since b takes 120ms to close",
+      ),
+      ("{pair}flush height=30cm", "line 4: hold= is missing"),
+    )
+    write_file("bad", "pump flow=40l/min head=3m\n{lines}")
+    expect run_command("bad") == CommandResult { exit_code: 1, stderr: "fountain: {message}\n" }
+  })
+}
+
 const evening: Str = embed "../examples/evening.show"
 
 // A thorough run also damages this show, which has every kind of line.

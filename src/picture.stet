@@ -2,7 +2,8 @@
 import markup
 import random
 import ./motion { clock, pixels }
-import ./plan { Outcome, bursts_of, is_traceable }
+import ./plan { bursts_of, is_traceable }
+import ./schedule { Schedule }
 import ./show { Nozzle, Show }
 import ./stage { Stage, waterline, width }
 import ./timeline
@@ -18,11 +19,11 @@ pub const unfinished = """
 
   """
 
-pub fn draw(show: Show, outcomes: [Outcome]) -> Text {
-  proved require every outcome in outcomes { is_traceable(outcome) }
+pub fn draw(show: Show, schedule: Schedule) -> Text {
+  proved require every outcome in schedule.outcomes() { is_traceable(outcome) }
 
-  bursts = bursts_of(outcomes)
-  stage = Stage(show, outcomes, bursts)
+  bursts = bursts_of(schedule.outcomes())
+  stage = Stage(show, schedule.cues, bursts)
   var scatter = random.new(1), jets = List<Html>()  // A fixed seed makes every run draw the same.
   for burst in bursts { jets.push(water.draw(stage, burst, edit scatter)) }
 
@@ -33,7 +34,7 @@ pub fn draw(show: Show, outcomes: [Outcome]) -> Text {
     <g stroke-linecap="round" stroke-opacity=".85">
     {jets}</g>
     {show.nozzles.map(nozzle => draw_nozzle(stage, nozzle))}
-    {timeline.draw(stage, show, outcomes)}
+    {timeline.draw(stage, show, schedule)}
     </svg>
 
     """

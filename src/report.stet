@@ -3,16 +3,23 @@ import ./clash { Clash, is_in_use, would_happen }
 import ./launch { Shot }
 import ./load
 import ./plan { Outcome, played }
+import ./schedule { Schedule }
 import ./show { PeakTime, Pump, Show, thousandths }
 import ./stretch { Stretch, shots_of }
 
-pub fn report(show: Show, outcomes: [Outcome]) -> Text {
+pub fn report(show: Show, schedule: Schedule) -> Text {
   claim result
-    == ([tally(outcomes)] + setbacks(show, outcomes) + summary(show, outcomes)).join("\n") + "\n"
+    == (
+      [tally(schedule.cues)]
+        + (if schedule.flush is some(flush) { setbacks(show, [flush]) } else { [] })
+        + setbacks(show, schedule.cues)
+        + summary(show, schedule.shots())
+    ).join("\n") + "\n"
 
-  var lines: List<Text> = [tally(outcomes)]
-  lines.extend(setbacks(show, outcomes))
-  lines.extend(summary(show, outcomes))
+  var lines: List<Text> = [tally(schedule.cues)]
+  if schedule.flush is some(flush) { lines.extend(setbacks(show, [flush])) }
+  lines.extend(setbacks(show, schedule.cues))
+  lines.extend(summary(show, schedule.shots()))
 
   lines.join("\n") + "\n"
 }
@@ -184,8 +191,7 @@ pub proof fn no_rival_means_its_own_fault(
   claim if rivals(ahead, clash).is_empty() { would_happen(clash, pump, [], added) }
 }
 
-fn summary(show: Show, outcomes: [Outcome]) -> List<Text> {
-  shots = outcomes.flat_map(outcome => outcome.shots())
+fn summary(show: Show, shots: [Shot]) -> List<Text> {
   steps = load.steps(shots)
   peak = steps.min_by(step => -step.flow) else return ["valves: none opens"]
   span = "from {thousandths(steps[0].at)} s to {thousandths(steps[steps.size - 1].at)} s"

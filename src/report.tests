@@ -13,7 +13,7 @@ const garden = """
 
 fn report_on(text: Str) -> Text {
   show = show_file.parse(text)
-  report(show, plan(show.pump, show.cues))
+  report(show, Schedule(show))
 }
 
 fn setback_of(cue: Str) -> Text { report_on(garden + cue).lines()[1] }
@@ -240,4 +240,88 @@ test "a pause says that the floor was tried, and lines that start together go by
 test "an empty show has a report too" {
   expect report_on("pump flow=1l/min head=1m")
     == "0 cues: 0 in full, 0 lowered, 0 dropped\nvalves: none opens\n"
+}
+
+test "a flush covers the nozzles below it, and those that no cue uses" {
+  text = """
+    pump flow=40l/min head=3m
+    flush height=50cm hold=1500ms
+    nozzle west x=-2m bore=5mm tilt=25deg open=90ms close=120ms
+    nozzle mid x=0m bore=6mm
+    nozzle spare x=2m bore=3mm open=40ms
+    jet late nozzles=mid at=10s height=1m
+    """
+  expect report_on(text) == """
+    1 cue: 1 in full, 0 lowered, 0 dropped
+    valves: 4 openings, from -2.590 s to 10.049 s
+    pump: busiest at -2.500 s, with 10.715 of 40.000 l/min
+
+    """
+}
+
+test "a flush plays in a show with no cues" {
+  text = """
+    pump flow=40l/min head=3m
+    nozzle a x=0m bore=4mm open=60ms close=80ms
+    flush height=30cm hold=81ms
+    """
+  expect report_on(text) == """
+    0 cues: 0 in full, 0 lowered, 0 dropped
+    valves: 1 opening, from -1.141 s to -1.000 s
+    pump: busiest at -1.141 s, with 1.830 of 40.000 l/min
+
+    """
+}
+
+test "a flush leaves the lines on dropped and split cues as they were" {
+  text = """
+    tempo 90
+    pump flow=15l/min head=3m
+    nozzle a x=-1m bore=4mm open=60ms close=80ms
+    nozzle b x=1m bore=4mm open=100ms close=120ms
+    nozzle crown x=0m bore=6mm
+    jet huge nozzles=crown beat=1 height=8m
+    jet curtain nozzles=a,b beat=1 height=2m hold=10beats split=1beat
+    jet big nozzles=crown beat=5 height=1m hold=1500ms priority=1
+    flush height=20cm hold=4beats
+    """
+  expect report_on(text) == """
+    3 cues: 1 in full, 0 lowered, 1 dropped, 1 in part
+    dropped huge (line 6, at 0.000 s): even at 50%, nozzle crown would need more than the pump's head
+    dipped curtain (line 7, from 2.667 s to 4.667 s) to 62%: any higher, it would overload the pump at 2.216 s, beside big
+    valves: 10 openings, from -4.505 s to 6.027 s
+    pump: busiest at 2.216 s, with 14.952 of 15.000 l/min
+
+    """
+}
+
+test "a flush with no nozzles does nothing" {
+  text = """
+    pump flow=40l/min head=3m
+    flush height=30cm hold=2s
+    """
+  expect report_on(text) == """
+    0 cues: 0 in full, 0 lowered, 0 dropped
+    valves: none opens
+
+    """
+}
+
+test "a flush that's too much for the pump is reported first, and isn't counted as a cue" {
+  namesake = "jet flush nozzles=b at=0s height=10m\n"
+  expect report_on(garden + namesake + "flush height=4.905m hold=2s") == """
+    2 cues: 1 in full, 1 lowered, 0 dropped
+    lowered flush (line 6, at -3.262 s) to 56%: any higher, it would overload the pump at -4.010 s, by itself
+    lowered flush (line 5, at 0.000 s) to 50%: any higher, nozzle b would need more than the pump's head
+    valves: 4 openings, from -4.010 s to 6.000 s
+    pump: busiest at -4.010 s, with 17.298 of 17.337 l/min
+
+    """
+}
+
+test "a flush is lowered or dropped for a nozzle that leans too far to reach its height" {
+  expect setback_of("nozzle c x=2m bore=1mm tilt=60deg\nflush height=2m hold=2s")
+    == "lowered flush (line 6, at -2.497 s) to 62%: any higher, nozzle c would need more than the pump's head"
+  expect setback_of("nozzle c x=2m bore=1mm tilt=80deg\nflush height=20m hold=2s")
+    == "dropped flush (line 6, at -2.798 s): even at 1%, nozzle c would need more than the pump's head"
 }

@@ -3,6 +3,7 @@ import markup
 import ./load
 import ./motion { change, pixels }
 import ./plan { Outcome }
+import ./schedule { Schedule }
 import ./show { Cue, Show, Tempo, thousandths }
 import ./stage { Stage }
 import ./stretch { Stretch }
@@ -15,7 +16,7 @@ const full_load = 700.0
 const no_load = 750.0
 const most_ticks = 20
 
-pub fn draw(stage: Stage, show: Show, outcomes: [Outcome]) -> Html {
+pub fn draw(stage: Stage, show: Show, schedule: Schedule) -> Html {
   sweep = change("x", left, right, stage.timing(stage.start, stage.end - stage.start))
   capacity = thousandths(show.pump.flow).without_trailing_zeros()
 
@@ -28,9 +29,9 @@ pub fn draw(stage: Stage, show: Show, outcomes: [Outcome]) -> Html {
     <text x="100" y="{no_load}">pump load</text>
     </g>
     {ticks(stage, show.tempo).map(tick => draw_tick(stage, tick))}
-    <path d="{load_outline(stage, show, outcomes)}" fill="#2c6fa8"/>
+    <path d="{load_outline(stage, show, schedule)}" fill="#2c6fa8"/>
     <path d="M{left} {full_load}H{right}" stroke="#ff7f70" stroke-dasharray="5 4"/>
-    {outcomes.map(outcome => draw_cue(stage, outcome))}
+    {schedule.cues.map(outcome => draw_cue(stage, outcome))}
     <rect x="{left}" y="{top}" width="1.5" height="{no_load - top}" fill="#fff">{sweep}</rect>
     </g>
     """
@@ -68,9 +69,9 @@ fn draw_tick(stage: Stage, tick: Tick) -> Html {
     """
 }
 
-fn load_outline(stage: Stage, show: Show, outcomes: [Outcome]) -> Text {
+fn load_outline(stage: Stage, show: Show, schedule: Schedule) -> Text {
   var outline = "M{left} {no_load}"
-  for step in load.steps(outcomes.flat_map(outcome => outcome.shots())) {
+  for step in load.steps(schedule.shots()) {
     y = no_load + (full_load - no_load) * F64(step.flow) / F64(show.pump.flow)
     outline.add("H{x_at(stage, step.at)}V{pixels(y)}")
   }

@@ -1,5 +1,5 @@
 import ./gardens { between }
-import ./plan { bursts_of, plan }
+import ./plan { bursts_of }
 import ./show_file
 
 fn until(end: Int) -> Stage {
@@ -20,11 +20,26 @@ test "a cue that's dropped after the last water is still on the timeline" {
     jet fits nozzles=a at=1s height=4.905m
     jet huge nozzles=a at=60s height=99m
     """)
-  outcomes = plan(show.pump, show.cues)
-  stage = Stage(show, outcomes, bursts_of(outcomes))
+  schedule = Schedule(show)
+  stage = Stage(show, schedule.cues, bursts_of(schedule.outcomes()))
   expect stage.end > 60_000
-  expect draw(stage, show, outcomes).text().contains("<title>huge, line 4: dropped</title>")
-  expect load_outline(stage, show, outcomes) == "M110 750H118.6V700.0H127.2V750.0Z"
+  expect draw(stage, show, schedule).text().contains("<title>huge, line 4: dropped</title>")
+  expect load_outline(stage, show, schedule) == "M110 750H118.6V700.0H127.2V750.0Z"
+}
+
+// The strip runs from -4.5 s to 16.7 s, so a second is 50 pixels.
+test "the flush is in the pump's load, and has no dot or bar" {
+  show = show_file.parse("""
+    pump flow=11.558l/min head=5m
+    nozzle a x=0m bore=5mm
+    flush height=4.905m hold=3s
+    jet late nozzles=a at=13.7s height=4.905m hold=1s
+    """)
+  schedule = Schedule(show)
+  stage = Stage(show, schedule.cues, bursts_of(schedule.outcomes()))
+  strip = draw(stage, show, schedule).text()
+  expect strip.contains("M110 750H135.0V700.0H285.0V750.0H970.0V700.0H1020.0V750.0Z")
+  expect strip.count("<title>") == 1 and not strip.contains("flush")
 }
 
 // The curtain has to dip for the crown, and to pause for the solo in its last piece.
@@ -38,8 +53,8 @@ fn strip_with(split: Str) -> Text {
     jet big nozzles=crown at=6s height=1m priority=1
     jet solo nozzles=a at=11s height=1m priority=1
     """)
-  outcomes = plan(show.pump, show.cues)
-  draw(Stage(show, outcomes, bursts_of(outcomes)), show, outcomes).text()
+  schedule = Schedule(show)
+  draw(Stage(show, schedule.cues, bursts_of(schedule.outcomes())), show, schedule).text()
 }
 
 // The strip runs from -1.2 s to 20 s, so a second is 50 pixels, and the music starts at 170.
