@@ -98,6 +98,17 @@ pub fn Curtain.between(self, from: Int, to: Int) -> Text {
   "{@start} at={from}ms hold={to - from}ms\n"
 }
 
+pub data Flush { height: Int, hold: Int }
+
+// It's often too much for a garden's pump, and now and then even at 1%.
+pub fn Flush.new(seed: u64) -> Flush {
+  var pick = random.new(seed +% 3)
+  height = pick.between(10, [300, 3000, 100_000][pick.below(3)])
+  Flush { height, hold: pick.between(201, 3000) }
+}
+
+pub fn Flush.line(self) -> Text { "flush height={@height}mm hold={@hold}ms\n" }
+
 pub fn Garden.with_line(self, line: Str) -> Garden { Garden { ..self, text: @text + line } }
 
 pub fn Nozzle.flow(self, speed: F64) -> F64 { pi / 4.0 * @bore * @bore * speed * 0.06 }

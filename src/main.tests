@@ -1,7 +1,7 @@
 // These tests run the real main on a simulated machine.
 import random
 import server/scenarios { CommandResult, read_file, run_command, write_file }
-import ./gardens { Cue, Curtain, Garden, Opening, between, gravity, in_thousandths }
+import ./gardens { Cue, Curtain, Flush, Garden, Opening, between, gravity, in_thousandths }
 import ./show { thousandths }
 import ./viewer { Point, Stream, distance }
 
@@ -349,9 +349,11 @@ fn with_curtains(seed: u64, names: [Str]) -> Garden {
   garden
 }
 
+fn with_flush(seed: u64) -> Garden { with_curtains(seed, ["veil"]).with_line(Flush(seed).line()) }
+
 test "the saved valves never ask the pump for more than it has" (seed: u64) with scenarios {
   with_tool(() => {
-    garden = each(Garden(seed), with_curtains(seed, ["veil", "curtain"]))
+    garden = each(Garden(seed), with_curtains(seed, ["veil", "curtain"]), with_flush(seed))
     openings = play(garden).openings
     for opening in openings {
       beside = openings.filter(other => other.is_open(opening.open_at))
@@ -543,6 +545,62 @@ test "a split cue plays and is reported as its pieces would be by themselves" (s
   })
 }
 
+// The report's first line, and its lines on the cues that gave way.
+fn cue_lines(report: Str) -> List<Text> {
+  report.lines()
+    .filter(line => not line.contains(" flush (line "))
+    .filter(line => not line.starts_with("valves: ") and not line.starts_with("pump: "))
+    .map(line => "{line}")
+}
+
+test "a flush changes no cue" (seed: u64) with scenarios {
+  with_tool(() => {
+    plain = play(with_curtains(seed, ["veil"]))
+    flushed = play(with_flush(seed))
+    expect flushed.openings.filter(opening => opening.cue != "flush") == plain.openings
+    expect cue_lines(flushed.report) == cue_lines(plain.report)
+  })
+}
+
+test "every nozzle is flushed together, as high as is reported, until a second before the show" (
+  seed: u64,
+) with scenarios {
+  with_tool(() => {
+    (garden, flush) = (with_flush(seed), Flush(seed))
+    output = play(garden)
+    line: Text? = output.report.lines().first_where(line => line.contains(" flush (line "))
+    level = gardens.level_of(line)
+    flushes = output.openings.filter(opening => opening.cue == "flush")
+    expect flushes.map(opening => opening.nozzle.name).sorted()
+      == if level > 0 { garden.nozzles.map(nozzle => nozzle.name).sorted() } else { [] }
+
+    orders = output.openings.filter(opening => opening.cue != "flush").map(each => each.open_at)
+    shut_at = min((orders.min() else 0) - 1000, -1000)
+    for opening in flushes {
+      expect (opening.leaves_at(), opening.shut_at()) == (shut_at - flush.hold, shut_at)
+      peak_at = F64(opening.leaves_at()) + 1000.0 * opening.upward() / gravity
+      expect (peak_at - F64(opening.stated_peak)).abs() < 0.61
+      expect (opening.upward() - (2.0 * gravity * F64(flush.height * level) / 100.0).sqrt()).abs()
+        < 1.01
+    }
+
+    if line is some(setback) {
+      upward = (2.0 * gravity * F64(flush.height * (level + 1)) / 100.0).sqrt()
+      jets = garden.nozzles.map(nozzle => gardens.Jet {
+        nozzle,
+        peak_at: shut_at - flush.hold + (1000.0 * upward / gravity).round().to_int_clamped(0, 5000),
+        height: F64(flush.height),
+        hold: flush.hold,
+      })
+
+      attempt = if level > 0 { "any higher, " } else { "even at 1%, " }
+      reason = setback.cut_text(attempt).1 else panic("the line has no reason")
+      refused = Cue { name: "flush", line: 0, priority: 0, floor: 1, jets }
+      check_reason(garden, [], refused, level + 1, reason)
+    }
+  })
+}
+
 // How the picture maps the pond and the music. That's read from its nozzles and its timeline, and
 // not from its water. Pixels are written to a tenth, so `blur` is the share by which the scale may
 // be off.
@@ -615,7 +673,7 @@ fn check_stream(view: View, opening: Opening, stream: Stream) {
 test "the saved picture's drops fly as the saved valves would throw them" (seed: u64)
     with scenarios {
   with_tool(() => {
-    garden = each(Garden(seed), with_curtains(seed, ["veil", "curtain"]))
+    garden = each(Garden(seed), with_curtains(seed, ["veil", "curtain"]), with_flush(seed))
     output = play(garden)
     view = view_of(garden, output.svg)
     streams = viewer.streams(output.svg)
@@ -628,6 +686,16 @@ test "the saved picture's drops fly as the saved valves would throw them" (seed:
       expect lit.size == 1
       check_stream(view, opening, lit[0])
     }
+  })
+}
+
+test "the flush is drawn in white, and the cues keep their color" with scenarios {
+  with_tool(() => {
+    cue = "jet hello nozzles=a at=0s height=2m color=red"
+    write_file("flushed", "pump flow=40l/min head=3m\n{pair}flush height=30cm hold=2s\n{cue}")
+    expect run_command("flushed --out out").exit_code == 0
+    expect viewer.streams(saved_in("out").1).map(stream => (stream.color, stream.lamp.begins))
+      == [("ff7f70", 3660), ("d5efff", 600), ("d5efff", 600)]
   })
 }
 

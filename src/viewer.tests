@@ -13,13 +13,21 @@ pub data Frame { share: F64, place: Point }
 pub data Spray { timing: Timing, track: List<Frame>, scatter: F64 }
 
 // All that's drawn for one opening.
-pub data Stream { lamp_x: F64, lamp: Timing, ripple_x: F64, ripple: Timing, sprays: List<Spray> }
+pub data Stream {
+  color: Text,
+  lamp_x: F64,
+  lamp: Timing,
+  ripple_x: F64,
+  ripple: Timing,
+  sprays: List<Spray>,
+}
 
 pub fn streams(svg: Str) -> List<Stream> {
   svg.split_text("<g stroke=\"#").list()[1..].map(rest => {
     group = rest.cut_text("</g>").0
     [_, lamp, ripple] = group.split_text("<ellipse ").list()[..] else panic("a lamp and a ripple")
     Stream {
+      color: group.cut('"').0,
       lamp_x: number(between(lamp, "cx=\"", "\"")),
       lamp: timing_of(lamp),
       ripple_x: number(between(ripple, "cx=\"", "\"")),
