@@ -19,6 +19,8 @@ const most_ticks = 20
 pub fn draw(stage: Stage, show: Show, schedule: Schedule) -> Html {
   sweep = change("x", left, right, stage.timing(stage.start, stage.end - stage.start))
   capacity = thousandths(show.pump.flow).without_trailing_zeros()
+  is_flushed = schedule.flush is some(flush) and not flush.shots().is_empty()
+  lead = if is_flushed { -stage.start } else { 0 }
 
   """
     <rect y="620" width="1200" height="160" fill="#070d1a"/>
@@ -28,7 +30,7 @@ pub fn draw(stage: Stage, show: Show, schedule: Schedule) -> Html {
     <text x="100" y="680">dropped</text><text x="100" y="{full_load + 4.0}">{capacity} l/min</text>
     <text x="100" y="{no_load}">pump load</text>
     </g>
-    {ticks(stage, show.tempo).map(tick => draw_tick(stage, tick))}
+    {ticks(stage, show.tempo, lead).map(tick => draw_tick(stage, tick))}
     <path d="{load_outline(stage, show, schedule)}" fill="#2c6fa8"/>
     <path d="M{left} {full_load}H{right}" stroke="#ff7f70" stroke-dasharray="5 4"/>
     {schedule.cues.map(outcome => draw_cue(stage, outcome))}
@@ -45,12 +47,14 @@ fn width_of(stage: Stage, ms: Int) -> F64 {
 
 data Tick { at: Int, label: Text }
 
-// Marks beats if there's a tempo, and otherwise seconds, skipping enough that the labels fit.
-fn ticks(stage: Stage, tempo: Tempo?) -> List<Tick> {
+// Marks beats if there's a tempo, and otherwise seconds, skipping enough that the labels fit. They
+// get none of the room that the `lead` milliseconds before the music take.
+fn ticks(stage: Stage, tempo: Tempo?, lead: Int = 0) -> List<Tick> {
   per_minute = tempo else 60_000
   last = stage.end * per_minute / 60_000_000
+  across = (lead + stage.end) * per_minute / 60_000_000
   var stride = 1
-  while last / stride >= most_ticks { stride *= 2 }
+  while across / stride >= most_ticks { stride *= 2 }
 
   List.filled_by(last / stride + 1, i => {
     count = i * stride

@@ -42,6 +42,20 @@ test "the flush is in the pump's load, and has no dot or bar" {
   expect strip.count("<title>") == 1 and not strip.contains("flush")
 }
 
+test "a long flush doesn't squeeze the ticks' labels together" {
+  show = show_file.parse("""
+    pump flow=20l/min head=5m
+    nozzle a x=0m bore=5mm
+    flush height=1m hold={each("2s", "60s")}
+    jet late nozzles=a at=17s height=1m
+    """)
+  schedule = Schedule(show)
+  strip = draw(Stage(show, schedule.cues, bursts_of(schedule.outcomes())), show, schedule).text()
+  labels = strip.lines().filter(line => line.ends_with(" s</text>"))
+  places = labels.map(label => between(label, "x=\"", "\"").to_float() else panic("a number"))
+  expect 53.0 <= places[1] - places[0] <= 106.0
+}
+
 // The curtain has to dip for the crown, and to pause for the solo in its last piece.
 fn strip_with(split: Str) -> Text {
   show = show_file.parse("""
