@@ -1,17 +1,32 @@
 // All that the valves do: the plan for the cues, and the flush that goes before them.
-import ./flush { flush_before }
+import ./clash { adding_earlier_is_safe, is_safe }
+import ./flush { flush_before, flushes, shuts_in_time }
 import ./launch { Shot }
-import ./plan { Outcome, plan, played }
+import ./plan { Outcome, is_traceable, plan, played }
 import ./show { Show }
+import ./stretch { shots_of }
 
 pub data Schedule { cues: List<Outcome>, flush: Outcome? }
 
 // The cues are planned first, and the flush is timed from them, so it can't change any.
 pub fn Schedule.new(show: Show) -> Schedule {
   claim result.cues == plan(show.pump, show.cues)
+  claim is_safe(show.pump, played(result.outcomes()))
+  claim every outcome in result.outcomes() { is_traceable(outcome) }
+  claim (result.flush is none) == (show.flush is none or show.nozzles.is_empty())
+  claim if result.flush is some(outcome) {
+    show.flush is some(asked)
+      and flushes(outcome, asked, show.nozzles)
+      and every shot in shots_of(outcome.stretches) { shuts_in_time(shot, played(result.cues)) }
+  }
 
   cues = plan(show.pump, show.cues)
-  Schedule { cues, flush: flush_before(show, cues.flat_map(outcome => outcome.shots())) }
+  flush = flush_before(show, cues.flat_map(outcome => outcome.shots()))
+  proof if flush is some(outcome) {
+    adding_earlier_is_safe(show.pump, played(cues), shots_of(outcome.stretches))
+  }
+
+  Schedule { cues, flush }
 }
 
 // The flush is last, so that the cues' drops scatter as they would without it.

@@ -50,3 +50,12 @@ pub proof fn one_after_another_is_safe(
   require every shot in later { seam <= shot.open_at }
   claim is_safe(pump, booked + earlier + later)
 }
+
+pub proof fn adding_earlier_is_safe(pump: Pump, booked: [Shot], earlier: [Shot]) {
+  require is_safe(pump, booked), is_safe(pump, earlier)
+  require every shot in earlier {
+    every later in booked { shot.shut_at <= later.open_at }
+  }
+
+  claim is_safe(pump, booked + earlier)
+}
