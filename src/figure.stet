@@ -77,6 +77,8 @@ fn meeting_height(a: Nozzle, b: Nozzle) -> Height {
 
   gap = b.x - a.x
   closing = a.aim.right * b.aim.up - b.aim.right * a.aim.up
+
+  // The overshoot is a straight line in the height, so it crosses zero only once.
   prove every halves: Int {
     overshoot(a, b, halves) == halves * closing - gap * a.aim.up * b.aim.up
   }

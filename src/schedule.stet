@@ -11,6 +11,7 @@ pub data Schedule { cues: List<Outcome>, flush: Outcome? }
 // The cues are planned first, and the flush is timed from them, so it can't change any.
 pub fn Schedule.new(show: Show) -> Schedule {
   claim result.cues == plan(show.pump, show.cues)
+  claim result.flush == flush_before(show, result.cues.flat_map(outcome => outcome.shots()))
   claim is_safe(show.pump, played(result.outcomes()))
   claim every outcome in result.outcomes() { is_traceable(outcome) }
   claim (result.flush is none) == (show.flush is none or show.nozzles.is_empty())
@@ -31,6 +32,9 @@ pub fn Schedule.new(show: Show) -> Schedule {
 
 // The flush is last, so that the cues' drops scatter as they would without it.
 pub fn Schedule.outcomes(self) -> List<Outcome> {
+  claim result.size == @cues.size + (if @flush is none { 0 } else { 1 })
+  claim result[..@cues.size] == @cues and result.get(@cues.size) == @flush
+
   if @flush is some(flush) { @cues + [flush] } else { @cues }
 }
 
