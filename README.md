@@ -49,6 +49,7 @@ List the tempo and the nozzles above the cues that use them. The tempo is needed
 | | `bore` | Its opening's diameter, from 0.1 to 100 mm |
 | | `tilt` | Its lean to the right, from -80deg to 80deg. The default is upright |
 | | `open`, `close` | Its valve's delays, up to 60 s. `open` defaults to 0, and `close` to `open` |
+| `flush` | `height`, `hold` | What every nozzle throws before the music starts. Both are required |
 | any cue | `nozzles` | The names, with commas and no spaces |
 | | `beat` or `at` | When its first drop peaks. Beat 1 is 0s. Each item of a list is a cue of its own |
 | | `hold` | How long each jet runs, 0.5s by default. It has to be longer than the valve's `close` |
@@ -87,13 +88,30 @@ with only one stretch plays and is reported as if it had no `split`.
 A cue can have up to 10,000 pieces, which must all peak within 24 hours. A `split` has to be long
 enough for the valves to change level, and if it isn't, the message gives the least that would do.
 
+## Flushing the air out before the music
+
+    flush height=30cm hold=2s
+
+Every nozzle throws that height, wherever it's listed and even if no cue uses it. Their water leaves
+at one moment and runs for `hold`, which has to be longer than every nozzle's `close`. They finish
+shutting one second before the cues' first order to open, or at -1 s if that's earlier or no cue
+plays. A show can have one `flush` line.
+
+The valve list has `flush` as its cue, and the animation plays it in white. It changes no cue and
+isn't counted as one, but it's in the report's `valves:` and `pump:` lines and the strip's pump load.
+
+If the pump can't supply all the nozzles at that height, the flush is lowered to the highest percent
+that it can, or dropped if even 1% is too much. It keeps its `hold`, and the report tells you:
+
+    lowered flush (line 6, at -3.262 s) to 56%: any higher, it would overload the pump at -4.010 s, by itself
+
 ## What's proved, and what's only tested
 
 These are proved for every show, once its numbers have been read:
 
 - **The pump.** At no moment do the open valves demand more than the pump's flow, and no jet needs
-  more than its head. A jet's flow is its bore's area times its speed. It's never counted as less,
-  and never as more by over 1 ml/min and about a ten-millionth.
+  more than its head, even in the flush. A jet's flow is its bore's area times its speed. It's never
+  counted as less, and never as more by over 1 ml/min and about a ten-millionth.
 - **The beat.** Every jet that plays, lowered or not, peaks within 0.61 ms of its time at the speed
   that its valve is given, and runs for its `hold`, or for its stretch if its cue is in part. Its
   upward speed is within 1 mm/s of what the planned share of its height needs.
@@ -105,6 +123,10 @@ These are proved for every show, once its numbers have been read:
   differ in percent. Each peaks at its first piece's time, and has shut before the next one opens.
   It ends early only if it then shuts just as that one opens, and still has time to close. A cue
   with one stretch keeps the jets that it was written with, and is judged whole.
+- **The flush.** The cues have the plan that they'd have without it. Unless it's dropped, it opens
+  each nozzle once, for its `hold`, and they all shut at the time that's given above. That's at least
+  a second before the music and before every cue's order to open. It's lowered or dropped only if no
+  higher percent is safe, and then the report has a line for it.
 - **The report.** It has one line for each cue that was lowered or dropped, and for each dip and
   pause, with the cue's name and the percent that it was lowered to. The clash behind the line's
   reason would really happen, at that valve and time, one percent higher or at the floor of what was
@@ -134,6 +156,7 @@ These are only tested:
   and that a meet can't be lowered.
 - Cutting a hold: how many pieces there are, that they're `split` apart, and which splits are refused.
 - That a cue with one stretch has the very same reason and picture as without `split`.
+- That the reason for a lowered or dropped flush is true, and that a second `flush` line is refused.
 - That rounding never spares the pump, and doesn't make equal jets clash when one follows another.
 - The report's wording and order, the line and times that it gives for a cue, and its totals.
 - That two arcs' real drops meet on the beat, at generated tilts, spacings and delays. Rounding
@@ -147,6 +170,7 @@ These are only tested:
 
 src/main.tests runs generated shows through the command, and checks the valve list, each reason and
 the picture with physics of its own. It also compares split cues with their pieces, each run as an
-ordinary cue. test/long_show.py runs an hour of 6,000 crowded cues, which takes about 3 seconds, and
-audits the saved valve list against the report's verdicts. test/long_curtain.py does the same for a
-curtain of 10,000 pieces. Nothing here has been tried on a real fountain.
+ordinary cue, and shows with a flush and without it. test/long_show.py runs an hour of 6,000 crowded
+cues, which takes about 3 seconds, and audits the saved valve list against the report's verdicts.
+test/long_curtain.py does the same for a curtain of 10,000 pieces, and test/long_flush.py for a flush
+of 2,000 nozzles. Nothing here has been tried on a real fountain.
