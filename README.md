@@ -107,58 +107,64 @@ that it can, or dropped if even 1% is too much. It keeps its `hold`, and the rep
 
 ## What's proved, and what's only tested
 
-These are proved for every show, once its numbers have been read:
+These are proved for every show, once its numbers have been read. Jets *fit* if the pump has the flow
+and the head for them, and their valves are free. A valve is in use from the order to open until it
+has finished closing. The cues *ahead* of a cue are the more important ones, and equal ones that are
+written before it.
 
 - **The pump.** At no moment do the open valves demand more than the pump's flow, and no jet needs
   more than its head, even in the flush. A jet's flow is its bore's area times its speed. It's never
-  counted as less, and never as more by over 1 ml/min and about a ten-millionth.
-- **The beat.** Every jet that plays, lowered or not, peaks within 0.61 ms of its time at the speed
-  that its valve is given, and runs for its `hold`, or for its stretch if its cue is in part. Its
-  upward speed is within 1 mm/s of what the planned share of its height needs.
-- **Who gives way.** Every cue gets one verdict, or one for each of its stretches. It plays at the
-  highest percent that fits beside the cues ahead of it, and is dropped only if nothing down to its
-  floor fits. None of those is less important, and equal cues keep their order.
-- **Split cues.** Each piece has the highest percent that fits it beside the cues ahead, and pauses
-  only if nothing down to its floor fits. Stretches follow one another with no gap, and neighbors
-  differ in percent. Each peaks at its first piece's time, and has shut before the next one opens.
-  It ends early only if it then shuts just as that one opens, and still has time to close. A cue
-  with one stretch keeps the jets that it was written with, and is judged whole.
+  counted as less, and at most about 1 ml/min more.
+- **The beat.** The first drop of every jet that plays, lowered or not, peaks within 0.61 ms of the
+  time that was read for it. The jet runs for its `hold`, unless its cue plays in part. Its upward
+  speed is within 1 mm/s of what its height, or its lowered height, needs.
+- **Who gives way.** Each cue plays at the highest percent that fits beside the cues ahead of it, and
+  is dropped only if nothing down to its floor fits.
+- **Split cues.** That rule holds for each piece, which pauses where a cue would be dropped.
+  Stretches follow one another with no gap, and neighbors differ in percent. Each peaks at its first
+  piece's time, and has shut before the next one opens. It ends early only as far as that takes. A cue
+  with one stretch plays as it would without `split`.
 - **The flush.** The cues have the plan that they'd have without it. Unless it's dropped, it opens
-  each nozzle once, for its `hold`, and they all shut at the time that's given above. That's at least
-  a second before the music and before every cue's order to open. It's lowered or dropped only if no
-  higher percent is safe, and then the report has a line for it.
+  each nozzle once, for its `hold`. They all finish shutting one second before the cues' first order
+  to open, or at -1 s if that's earlier or no cue plays. It's lowered or dropped only if no higher
+  percent fits, and then the report has a line for it.
 - **The report.** It has one line for each cue that was lowered or dropped, and for each dip and
-  pause, with the cue's name and the percent that it was lowered to. The clash behind the line's
-  reason would really happen, at that valve and time, one percent higher or at the floor of what was
-  dropped or paused. For a stretch, it would happen to the first piece. Its rivals are just the cues
-  ahead that have that valve, or are drawing on the pump, at that time. If there are none, the cue
-  would have had the same clash in a show of its own. That the reason's words give that nozzle, time
-  and rivals is only tested.
+  pause, with the cue's name and any percent that it was lowered to. The clash that's found for the
+  line would really happen one percent higher, or at the floor if nothing plays. For a stretch, it
+  would happen to the first piece. The cues that are blamed are just those ahead that are using that
+  valve or the pump at that time. If none is, the cue would have that clash in a show of its own.
 - **The valve list.** It has exactly one opening and one closing for each jet that plays, sorted by
-  time, and no other rows. Every column of a row is that jet's own. Each nozzle has a name and a
-  valve of its own, and has had its whole delay to shut before a row opens it again.
+  time, and no other rows. Every column of a row is that jet's own. No two nozzles share a name or a
+  valve, and a valve has had its whole delay to shut before it's opened again.
 - **Arcs that meet.** The height that's worked out for both is within half a millimeter of where
   their peaks cross. One is found whenever two nozzles have such a height from 1 cm to 100 m.
 - **One plan.** The report, the valve list and the picture are all made from the same plan of the
-  show that was read. Nothing else is saved, but for a notice that holds the picture's place
-  meanwhile. A run that succeeds has printed the whole report, and with `--out` has saved both.
+  show that was read. Nothing else is saved, but for a notice that holds the picture's place while
+  saving. A run that succeeds has printed the whole report, and with `--out` has saved both files.
 
-The proofs stop at the physics that NOTES.md assumes, and take a nozzle's direction as it's given,
-in millionths. They don't say that a run can't crash or fail. The ranges of a show's numbers,
-that a `hold` outlasts its valve's `close`, and that a cue's pieces fill its hold and are long enough
-to change level, are checked as the file is read. Reading rounds a beat and an `open` delay to the
-millisecond, and each can move a real peak by half of one more.
+The proofs stop at the physics that NOTES.md assumes. They don't say that a run can't crash, fail or
+be slow, and an hour's show with one unsplit jet throughout can take minutes (see REVIEWS.md).
+
+The 0.61 ms leaves out the rounding that's done as the file is read. A cue's time and an `open` delay
+go to the nearest millisecond, and each can move a real peak by another 0.5 ms. The tempo goes to
+three decimals, and that error adds up: at `tempo 133.333333`, jets are 9 ms late after an hour.
+
+Three things are checked each time that a file is read: that its numbers are in range, that a `hold`
+outlasts its valve's `close`, and that a split cue's pieces cover its hold and are long enough to
+change level.
 
 These are only tested:
 
 - Reading the show file: beats, units and their rounding, a tilt's sine and cosine, the shapes of
-  waves, that each jet gets its figure's time and height, that cues are listed as they're written,
-  and that a meet can't be lowered.
-- Cutting a hold: how many pieces there are, that they're `split` apart, and which splits are refused.
+  waves, that each jet gets its cue's time and height, that cues are listed as they're written, and
+  that a meet can't be lowered.
+- Cutting a hold: how many pieces there are, that they're `split` apart, that the last doesn't run on
+  past the hold, and which splits are refused.
 - That a cue with one stretch has the very same reason and picture as without `split`.
 - That the reason for a lowered or dropped flush is true, and that a second `flush` line is refused.
 - That rounding never spares the pump, and doesn't make equal jets clash when one follows another.
-- The report's wording and order, the line and times that it gives for a cue, and its totals.
+- The report's wording and order, the line and times that it gives for a cue, and its totals. That
+  includes whether a reason's words give the nozzle, the time and the cues that were found.
 - That two arcs' real drops meet on the beat, at generated tilts, spacings and delays. Rounding
   leaves them apart by a few millimeters, and by more if they're fast or lean far.
 - The animation. For generated shows with leaning nozzles and lowered jets, a test plays the saved
