@@ -54,3 +54,43 @@ NOTES.md or README.md names each of these. I tried them, and each could hurt a u
 - **A comment that ends in a lone CR hides the next line.** The cue on it is lost with no warning.
 - **A long show's valve list can't be saved without its picture.** A curtain of 10,000 pieces on
   eight nozzles, dipping every third beat, wrote a 738 MB show.svg and took 1.5 GB of memory.
+
+## 2027-01-07, a second look, at 6bb418c
+
+The code hasn't changed since the review above, so its two bugs stand. I looked where it didn't:
+
+- **Wide cues that all give way**, and one wave of 6,000 jets. The first found the bug below.
+- **Shows with no flush.** 3,000 generated ones with extreme numbers gave the same report, error and
+  files as the program did before the flush, at 5eef5e0. Every picture was well-formed XML.
+- **The picture, playing in real time** in Chromium, for songs of up to 6,400 openings. It didn't
+  stall when it began again, and two frames of a paused meet agreed with the valve list.
+- **Arcs that meet.** In 1,099 generated meets under a 10 m head, the valve list's first drops were
+  at most 15 mm apart on the beat, and that was across a 12 m gap.
+- **Slips and files.** I tried about 30 odd lines, a show cut short at every byte, one doubled, one
+  that isn't UTF-8, the report piped back in, odd folder names, kills while saving and a limit on a
+  file's size. None crashed, and no picture was left beside another show's valve list.
+
+### Bug
+
+**An hour of wide cues on a pump that's too small takes six minutes to plan.** Unlike bug 1 above, it
+has no long jet, and no cue overlaps another.
+
+    { echo 'tempo 100'
+      echo 'pump flow=56l/min head=3m'
+      for n in $(seq 16); do echo "nozzle n$n x=${n}m bore=4mm open=60ms close=80ms"; done
+      echo "jet pulse nozzles=$(seq -s, -f n%g 16) beat=$(seq -s, 6000) height=2m hold=0.5beats"
+    } > pulse.show
+    tmp/main pulse.show
+
+- Right: a few seconds. NOTES.md says that a show may last an hour, and that 6,000 crowded cues take
+  about 2 s. This has 6,000, and lowering cues to suit the pump is what the program is for.
+- Seen: 377 s with nothing printed, and then the report, with every cue lowered to 54%. It takes 9 s
+  with `flow=80l/min`, where they all play in full. Its first 400 beats take 0.7 s, and its first
+  1,500 take 11 s. With eight nozzles and `flow=28l/min`, the hour took 67 s on a busy machine.
+
+### Known gap, for the owner to decide
+
+- **A busy song's picture is jerky.** README.md says that a song plays well, and an hour doesn't. The
+  first 400 beats of the show above last four minutes, and make a 41 MB picture that played at 10
+  frames a second. A song of 2,880 openings played at 27, and one of 720 at 60. This Chromium had no
+  GPU, so I don't count it as a bug.
