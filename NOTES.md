@@ -2,11 +2,7 @@
 
 ## Open questions about the spec
 
-1. **What should a flush do if the pump can't supply every nozzle at once at its height?** The ticket
-   has them all throw that height together, which would break rule 1. For now they stay together
-   and are lowered, and the report says so. A lower flush moves less water, so it may need a longer
-   `hold`. The nozzles could instead take turns in groups, with a longer wait, or the line could be
-   refused.
+None.
 
 ## Rules that must always hold
 
