@@ -1,6 +1,8 @@
 #!/usr/bin/env python3
-"""Checks that $PROGRAM plans an hour's show in seconds."""
+"""Checks that $PROGRAM plans an hour's show in seconds, whatever its cues are like."""
+import itertools
 import os
+import random
 import resource
 import signal
 import subprocess
@@ -63,3 +65,41 @@ for beats, clash, openings, end in [
         f"valves: {openings} openings, from -0.538 s to {end} s",
         f"pump: busiest at {clash} s, with 33.998 of 34.000 l/min",
     ]
+
+# The rest pair each shape of cue with each thing that can be in its way. They all go beside 3,000
+# wide jets that are written in no order, and are tried down to a floor of 1%.
+pick = random.Random(7)
+ODD_BEATS = listed(pick.sample(BEATS[::2], 3000))
+SPARE = [f"s{i}" for i in range(1, 17)]
+
+SHAPES = {
+    "wide jets": lambda bank: f"jet rival nozzles={listed(bank)} beat={ODD_BEATS} hold=1beat",
+    "long jets": lambda bank: f"jet rival nozzles={bank[0]} beat={ODD_BEATS} hold=6100beats",
+    "slow waves": lambda bank: f"wave rival nozzles={listed(bank)} beat={ODD_BEATS} step=200beats",
+    "one long wave": lambda bank: f"wave rival nozzles={listed(bank * 3000)} beat=1 step=76ms",
+    "a split jet": lambda bank: (
+        f"jet rival nozzles={listed(bank)} beat=1 hold=6100beats split=3beats"
+    ),
+}
+
+# These take nearly all of the pump.
+WALLS = "jet wall nozzles=big beat=1,5995 height=3m hold=4beats priority=1"
+
+# Each has the pump's flow, the rival's nozzles and height, any more cues, and the reason it gives.
+OBSTACLES = {
+    "busy valves": (9000, BANK, "2m", [], "would be busy with"),
+    "a small pump": (38, SPARE, "2m", [], "would overload the pump"),
+    "a low head": (9000, SPARE, "12m", [], "more than the pump's head"),
+    "a wall at each end": (3653.5, SPARE, "2m", [WALLS], "beside pulse, wall"),
+}
+
+for (shape, cue), (obstacle, setting) in itertools.product(SHAPES.items(), OBSTACLES.items()):
+    flow, bank, height, walls, reason = setting
+    print(shape, "and", obstacle, flush=True)
+    report = plan(flow, BANK + SPARE, [
+        "nozzle big x=0m bore=100mm",
+        f"jet pulse nozzles={listed(BANK)} beat={ODD_BEATS} height=0.5m hold=1.5beats priority=1",
+        *walls,
+        f"{cue(bank)} height={height} floor=1%",
+    ])
+    assert any(" rival " in line and reason in line for line in report), report[:3]
