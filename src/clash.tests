@@ -1,3 +1,5 @@
+import random
+
 const pump = Pump { flow: 10, head: 4905 }  // It can throw water at 9,810 mm/s.
 
 fn shot(valve: Size, from: Int, to: Int, flow: Int, speed: Int = 100) -> Shot {
@@ -27,4 +29,37 @@ test "a valve can't open again until it has shut" {
 test "no jet is faster than the pump's head allows" {
   expect find_clash(pump, [], [shot(1, 0, 10, 1, speed: 9810)]) is none
   expect find_clash(pump, [], [shot(1, 0, 10, 1, speed: 9811)]) == :head(1)
+}
+
+// A slow model, which looks at every shot. Several things can be wrong at once, and the one that's
+// reported is the head, or else a valve, or else the flow, at the first shot that has that trouble.
+fn plain_clash(booked: [Shot], added: [Shot]) -> Clash? {
+  if added.first_where(each => each.speed > 9810) is some(fast) { return :head(fast.valve) }
+  shots = booked + added
+  for i, later in shots {
+    for earlier in shots[..i] {
+      at = max(earlier.open_at, later.open_at)
+      if earlier.valve == later.valve and at < min(earlier.shut_at, later.shut_at) {
+        return :busy(later.valve, at)
+      }
+    }
+  }
+
+  :flow((try shots.first_where(each => flow_at(shots, each.open_at) > pump.flow)).open_at)
+}
+
+fn any_shot(edit pick: random.Rng) -> Shot {
+  from = pick.between(-60, 60)
+  to = from + pick.between(1, [3, 10, 100][pick.below(3)])
+  shot(pick.below(12), from, to, pick.below(7), speed: if pick.chance(0.02) { 9811 } else { 9810 })
+}
+
+test "of several clashes, the one that's found is the slow model's" (seed: u64) {
+  var pick = random.new(seed), booked = List<Shot>()
+  for _ in 0..100 {
+    added = List.filled_by(pick.below(5), _ => any_shot(edit pick))
+    expected = plain_clash(booked, added)
+    expect find_clash(pump, booked, added) == expected
+    if expected is none { booked.extend(added) }
+  }
 }
