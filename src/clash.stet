@@ -1,8 +1,11 @@
 // Decides whether more shots can play beside the ones that are already booked.
 part proofs/clash
 
+import ./bookings { Bookings }
 import ./launch { Shot, gravity }
+import ./load
 import ./show { Pump }
+import ./usage { Instant }
 
 // Why some shots can't play.
 pub type Clash =
@@ -63,29 +66,50 @@ spec fn has_valve(shot: Shot, valve: Size, at: Int) -> Bool {
   shot.valve == valve and shot.open_at <= at < shot.shut_at
 }
 
-pub fn find_clash(pump: Pump, booked: [Shot], added: [Shot]) -> Clash? {
-  proved require is_safe(pump, booked)
-  claim (result is none) == is_safe(pump, booked + added)
-  claim if result is some(clash) { would_happen(clash, pump, booked, added) }
+// This is quicker than finding the clash, since it never looks through the booked shots.
+pub fn can_play(pump: Pump, booked: Bookings, added: [Shot]) -> Bool {
+  proved require is_safe(pump, booked.shots)
+  claim result == is_safe(pump, booked.shots + added)
 
-  if added.first_where(shot => shot.speed * shot.speed > 2 * gravity * pump.head) is some(shot) {
-    return :head(shot.valve)
-  }
+  first_too_fast(pump, added) is none
+    and first_overload(pump, booked, added) is none
+    and first_blocked(booked, added) is none
+}
 
+pub fn find_clash(pump: Pump, booked: Bookings, added: [Shot]) -> Clash? {
+  proved require is_safe(pump, booked.shots)
+  claim (result is none) == is_safe(pump, booked.shots + added)
+  claim if result is some(clash) { would_happen(clash, pump, booked.shots, added) }
+
+  if first_too_fast(pump, added) is some(shot) { return :head(shot.valve) }
   if find_busy_valve(booked, added) is some(clash) { return clash }
   :flow(try find_overload(pump, booked, added))
 }
 
-fn find_busy_valve(booked: [Shot], added: [Shot]) -> Clash? {
-  proved require take_turns(booked)
-  claim (result is none) == take_turns(booked + added)
+fn first_too_fast(pump: Pump, added: [Shot]) -> Shot? {
+  added.first_where(shot => shot.speed * shot.speed > 2 * gravity * pump.head)
+}
+
+fn find_busy_valve(booked: Bookings, added: [Shot]) -> Clash? {
+  proved require take_turns(booked.shots)
+  claim (result is none) == take_turns(booked.shots + added)
   claim if result is some(clash) {
-    clash is :busy(valve, at) and is_double_booked(booked, added, valve, at)
+    clash is :busy(valve, at) and is_double_booked(booked.shots, added, valve, at)
   }
 
+  i = try first_blocked(booked, added)
+  shot = added[i]
+  :busy(shot.valve, try (first_conflict(booked.shots, shot) else first_conflict(added[..i], shot)))
+}
+
+// Returns the position of the first added shot whose valve a booked or an earlier one has.
+fn first_blocked(booked: Bookings, added: [Shot]) -> Size? {
+  var last_shut = Map<Size, Int>()  // This saves looking back through a long wave for every shot.
   for i, shot in added {
-    if first_conflict(booked, shot) is some(at) { return :busy(shot.valve, at) }
-    if first_conflict(added[..i], shot) is some(at) { return :busy(shot.valve, at) }
+    if booked.blocks(shot) { return i }
+    free_at = last_shut.get(shot.valve) else shot.open_at
+    if shot.open_at < free_at and first_conflict(added[..i], shot) is not none { return i }
+    last_shut[shot.valve] = max(free_at, shot.shut_at)
   }
 
   none
@@ -99,31 +123,57 @@ fn first_conflict(others: [Shot], shot: Shot) -> Int? {
   max(other.open_at, shot.open_at)
 }
 
-// Demand only rises when a valve opens, so those are the only moments to try. Shots that play
-// before or after all of the added ones make no difference, and are left out for speed.
-fn find_overload(pump: Pump, booked: [Shot], added: [Shot]) -> Int? {
-  proved require within_flow(pump, booked)
-  claim if result is some(at) { demand(booked + added, at) > pump.flow }
-  claim if result is none { within_flow(pump, booked + added) }
+// Demand only rises when a valve opens, so an overload is blamed on an opening. It's that of the
+// first shot to have been booked, or else added, of those that open while the pump is overloaded.
+fn find_overload(pump: Pump, booked: Bookings, added: [Shot]) -> Int? {
+  proved require within_flow(pump, booked.shots)
+  claim if result is some(at) { demand(booked.shots + added, at) > pump.flow }
+  claim if result is none { within_flow(pump, booked.shots + added) }
 
-  from = (try added.min_by(shot => shot.open_at)).open_at
-  to = (try added.max_by(shot => shot.shut_at)).shut_at
-  near = booked.filter(shot => shot.overlaps(from, to)) + added
-  for shot in near {
-    if flow_at(near, shot.open_at) > pump.flow { return shot.open_at }
-  }
+  from = try first_overload(pump, booked, added)
+  overloaded_opening(pump, booked, added, from, booked.shots)
+    else overloaded_opening(pump, booked, added, from, added)
+}
 
-  prove every at: Int { demand(booked + added, at) <= pump.flow } by {
-    peaks_at_an_opening(near, pump.flow, at)
+// Returns when the first suspect in the list opens while the pump is overloaded, which it isn't
+// before `from`.
+fn overloaded_opening(
+  pump: Pump,
+  booked: Bookings,
+  added: [Shot],
+  from: Instant,
+  suspects: [Shot],
+) -> Int? {
+  steps = load.steps(added)
+  end = (try steps.last()).at
+
+  // A search that clears one opening usually clears the next ones too.
+  var clear_from = from, clear_to = from
+  for shot in suspects {
+    at = shot.open_at
+    if at < from or end <= at or clear_from <= at < clear_to { continue }
+
+    next = steps.partition_point(step => step.at <= at)
+    spare = pump.flow - steps[next - 1].flow
+    clear_from = at
+    clear_to = booked.first_demand_over(at, steps[next].at, spare) else steps[next].at
+    if clear_to == at { return at }
   }
 
   none
 }
 
-pub fn flow_at(shots: [Shot], at: Int) -> Int {
-  claim result == demand(shots, at)
+// Returns the earliest time when the pump would be overloaded.
+fn first_overload(pump: Pump, booked: Bookings, added: [Shot]) -> Instant? {
+  steps = load.steps(added)
+  for i in 1..steps.size {
+    step = steps[i - 1]
+    if booked.first_demand_over(step.at, steps[i].at, pump.flow - step.flow) is some(at) {
+      return at
+    }
+  }
 
-  shots.sum(shot => if shot.is_open(at) { Int(shot.flow) } else { 0 })
+  none
 }
 
 // Every valve that's open at some time was also open when the latest of them opened.

@@ -1,4 +1,5 @@
 import random
+import ./samples { flow_at }
 
 const pump = Pump { flow: 10, head: 4905 }  // It can throw water at 9,810 mm/s.
 
@@ -6,29 +7,35 @@ fn shot(valve: Size, from: Int, to: Int, flow: Int, speed: Int = 100) -> Shot {
   Shot { valve, open_at: from, close_at: from + 1, shut_at: to, upward: speed, speed, flow }
 }
 
+fn clash_of(booked: [Shot], added: [Shot]) -> Clash? {
+  var bookings = Bookings()
+  bookings.book(booked)
+  find_clash(pump, bookings, added)
+}
+
 test "the pump's whole flow can be used, and no more" {
-  expect find_clash(pump, [shot(0, 0, 10, 6)], [shot(1, 5, 15, 4)]) is none
-  expect find_clash(pump, [shot(0, 0, 10, 6)], [shot(1, 5, 15, 5)]) == :flow(5)
+  expect clash_of([shot(0, 0, 10, 6)], [shot(1, 5, 15, 4)]) is none
+  expect clash_of([shot(0, 0, 10, 6)], [shot(1, 5, 15, 5)]) == :flow(5)
 }
 
 test "a booked valve that opens in the middle of a new shot counts" {
-  expect find_clash(pump, [shot(0, 7, 8, 6)], [shot(1, 5, 15, 5)]) == :flow(7)
+  expect clash_of([shot(0, 7, 8, 6)], [shot(1, 5, 15, 5)]) == :flow(7)
 }
 
 test "a valve holds its flow until it has shut, and then frees it" {
-  expect find_clash(pump, [shot(0, 0, 10, 6)], [shot(1, 9, 15, 6)]) == :flow(9)
-  expect find_clash(pump, [shot(0, 0, 10, 6)], [shot(1, 10, 15, 6)]) is none
+  expect clash_of([shot(0, 0, 10, 6)], [shot(1, 9, 15, 6)]) == :flow(9)
+  expect clash_of([shot(0, 0, 10, 6)], [shot(1, 10, 15, 6)]) is none
 }
 
 test "a valve can't open again until it has shut" {
-  expect find_clash(pump, [shot(2, 0, 10, 1)], [shot(2, 9, 15, 1)]) == :busy(2, 9)
-  expect find_clash(pump, [], [shot(2, 9, 15, 1), shot(2, 0, 10, 1)]) == :busy(2, 9)
-  expect find_clash(pump, [shot(2, 0, 10, 1)], [shot(2, 10, 15, 1)]) is none
+  expect clash_of([shot(2, 0, 10, 1)], [shot(2, 9, 15, 1)]) == :busy(2, 9)
+  expect clash_of([], [shot(2, 9, 15, 1), shot(2, 0, 10, 1)]) == :busy(2, 9)
+  expect clash_of([shot(2, 0, 10, 1)], [shot(2, 10, 15, 1)]) is none
 }
 
 test "no jet is faster than the pump's head allows" {
-  expect find_clash(pump, [], [shot(1, 0, 10, 1, speed: 9810)]) is none
-  expect find_clash(pump, [], [shot(1, 0, 10, 1, speed: 9811)]) == :head(1)
+  expect clash_of([], [shot(1, 0, 10, 1, speed: 9810)]) is none
+  expect clash_of([], [shot(1, 0, 10, 1, speed: 9811)]) == :head(1)
 }
 
 // A slow model, which looks at every shot. Several things can be wrong at once, and the one that's
@@ -55,11 +62,12 @@ fn any_shot(edit pick: random.Rng) -> Shot {
 }
 
 test "of several clashes, the one that's found is the slow model's" (seed: u64) {
-  var pick = random.new(seed), booked = List<Shot>()
+  var pick = random.new(seed), bookings = Bookings()
   for _ in 0..100 {
     added = List.filled_by(pick.below(5), _ => any_shot(edit pick))
-    expected = plain_clash(booked, added)
-    expect find_clash(pump, booked, added) == expected
-    if expected is none { booked.extend(added) }
+    expected = plain_clash(bookings.shots, added)
+    expect find_clash(pump, bookings, added) == expected
+    expect can_play(pump, bookings, added) == (expected is none)
+    if expected is none { bookings.book(added) }
   }
 }

@@ -1,4 +1,5 @@
 // Times the flush, which clears the air from every pipe before the cues begin.
+import ./bookings { Bookings }
 import ./clash { find_clash, is_safe }
 import ./launch { Shot, climb_ms }
 import ./plan { Outcome, is_traceable }
@@ -85,9 +86,10 @@ fn judge_flush(pump: Pump, nozzles: [Nozzle], flush: Flush, leaves_at: Int) -> V
     }
   }
 
-  var clash = find_clash(pump, [], shots_for(nozzles, flush, leaves_at, 100)) else return :full
+  var clash =
+    find_clash(pump, Bookings(), shots_for(nozzles, flush, leaves_at, 100)) else return :full
   for level in reverse floor..100 {
-    clash = find_clash(pump, [], shots_for(nozzles, flush, leaves_at, level))
+    clash = find_clash(pump, Bookings(), shots_for(nozzles, flush, leaves_at, level))
       else return :lowered(level, clash)
   }
 

@@ -1,5 +1,6 @@
 // Works backward from the moment that a jet should peak to its speed and its valve's timings.
 import ./show { Aim, Bore, Height, Jet, Level }
+import ./usage { Instant }
 
 pub const gravity = 9810  // mm/s²
 
@@ -9,10 +10,10 @@ pub type Flow = Int where 0 <= it <= 200_000_000  // ml/min
 // One opening of a valve. It counts against the pump from `open_at` until just before `shut_at`.
 pub data Shot {
   valve: Size,
-  open_at: Int,   // the order to open
-  close_at: Int,  // the order to close
-  shut_at: Int,   // when the valve has finished closing
-  upward: Speed,  // the vertical part of `speed`
+  open_at: Instant,  // the order to open
+  close_at: Int,     // the order to close
+  shut_at: Instant,  // when the valve has finished closing
+  upward: Speed,     // the vertical part of `speed`
   speed: Speed,
   flow: Flow,
 } where open_at < close_at <= shut_at

@@ -1,11 +1,12 @@
 // The pump's load over the course of a show.
 import ./launch { Shot }
+import ./usage { Instant }
 
 // The open valves demand `flow` from `at` until the next step.
-pub data Step { at: Int, flow: Int }
+pub data Step { at: Instant, flow: Int }
 
 pub fn steps(shots: [Shot]) -> List<Step> {
-  var changes = List<(Int, Int)>()
+  var changes = List<(Instant, Int)>()
   for shot in shots {
     changes.extend([(shot.open_at, Int(shot.flow)), (shot.shut_at, -shot.flow)])
   }

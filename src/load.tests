@@ -1,6 +1,5 @@
-import ./clash { flow_at }
 import ./launch { launch }
-import ./samples { SampleCues, cues_of }
+import ./samples { SampleCues, cues_of, flow_at }
 
 test "the steps give the demand in every millisecond" (samples: SampleCues) {
   shots = cues_of(samples).flat_map(cue => cue.jets.map(jet => launch(jet, 100)))

@@ -1,5 +1,6 @@
 // Shares the pump and the valves among the cues. Each cue, from the most important down, takes the
 // highest level that fits beside those ahead of it, and is never changed afterward.
+import ./bookings { Bookings }
 import ./clash { is_safe }
 import ./launch { Shot, throws }
 import ./show { Color, Cue, Jet, Pump }
@@ -66,27 +67,27 @@ pub fn plan(pump: Pump, cues: [Cue]) -> List<Outcome> {
   claim every outcome in result { is_traceable(outcome) }
 
   ranked = cues.sorted_by(cue => -cue.priority)
-  var outcomes = List<Outcome>(), booked = List<Shot>()
+  var outcomes = List<Outcome>(), booked = Bookings()
   for done, cue in ranked {
-    invariant booked == played(outcomes) and is_safe(pump, booked)
+    invariant booked.shots == played(outcomes) and is_safe(pump, booked.shots)
     invariant outcomes.map(outcome => outcome.cue) == ranked[..done]
 
     // A cue is judged only against those ahead of it, so a later one can't change its verdict.
     invariant every i, outcome in outcomes { is_fair(pump, played(outcomes[..i]), outcome) }
 
     outcome = fit(pump, booked, cue)
-    booked.extend(outcome.shots())
+    booked.book(outcome.shots())
     outcomes.push(outcome)
   }
 
   outcomes
 }
 
-fn fit(pump: Pump, booked: [Shot], cue: Cue) -> Outcome {
-  proved require is_safe(pump, booked)
+fn fit(pump: Pump, booked: Bookings, cue: Cue) -> Outcome {
+  proved require is_safe(pump, booked.shots)
   claim result.cue == cue
-  claim is_safe(pump, booked + shots_of(result.stretches))
-  claim is_fair(pump, booked, result)
+  claim is_safe(pump, booked.shots + shots_of(result.stretches))
+  claim is_fair(pump, booked.shots, result)
   claim is_traceable(result)
 
   stretches = stretches_for(pump, booked, cue)

@@ -1,4 +1,5 @@
 // Small, crowded shows for tests with generated inputs.
+import ./launch { Shot }
 import ./show { Cue, Jet, Nozzle, Pump }
 
 type Three = Int where 0 <= it <= 2
@@ -13,6 +14,10 @@ pub const small_pump = Pump { flow: 12_000, head: 3000 }
 
 pub fn nozzle(valve: Size) -> Nozzle {
   Nozzle { name: "n{valve}", valve, bore: 5000, open_delay: 40 * valve, close_delay: 50 }
+}
+
+pub fn flow_at(shots: [Shot], at: Int) -> Int {
+  shots.sum(shot => if shot.is_open(at) { Int(shot.flow) } else { 0 })
 }
 
 pub fn cues_of(samples: SampleCues) -> List<Cue> {

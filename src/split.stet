@@ -1,6 +1,7 @@
 // Plays a split cue, which gives way only in the pieces that don't fit.
 part proofs/split
 
+import ./bookings { Bookings }
 import ./clash { are_alike, is_safe, joined_is_safe, one_after_another_is_safe, shorter_is_safe }
 import ./launch { Shot, climb_ms, launch }
 import ./pieces { least_split, longest_close, longest_open }
@@ -90,13 +91,13 @@ spec fn runs_its_time(cue: Cue, stretch: Stretch, next: [Shot]) -> Bool {
 data Run { span: Span, verdict: Verdict }
 
 // Returns the stretches in order. A cue that isn't split has none.
-pub fn stretches_for(pump: Pump, booked: [Shot], cue: Cue) -> List<Stretch> {
-  proved require is_safe(pump, booked)
-  claim is_safe(pump, booked + shots_of(result))
+pub fn stretches_for(pump: Pump, booked: Bookings, cue: Cue) -> List<Stretch> {
+  proved require is_safe(pump, booked.shots)
+  claim is_safe(pump, booked.shots + shots_of(result))
   claim if cue.pieces.is_empty() {
     result.is_empty()
   } else {
-    is_split_fairly(pump, booked, cue, result)
+    is_split_fairly(pump, booked.shots, cue, result)
   }
 
   claim every stretch in result {
@@ -107,7 +108,7 @@ pub fn stretches_for(pump: Pump, booked: [Shot], cue: Cue) -> List<Stretch> {
 
   // A level that's right for every piece is right for the whole cue.
   claim if result[..] is [only] {
-    is_highest(pump, booked, cue.jets, cue.floor, only.verdict.level())
+    is_highest(pump, booked.shots, cue.jets, cue.floor, only.verdict.level())
   }
 
   runs = find_runs(pump, booked, cue)
@@ -118,37 +119,44 @@ pub fn stretches_for(pump: Pump, booked: [Shot], cue: Cue) -> List<Stretch> {
     // This is all that the lemmas below know of a stretch.
     invariant every j in 0..i { plays(cue, runs, j, stretches[j]) }
 
-    proof least_split_is_enough(pump, booked, cue, runs, i)
+    proof least_split_is_enough(pump, booked.shots, cue, runs, i)
     hold = run.span.hold - overlap(cue, run.verdict.level(), level_after(runs, i))
     stretches.push(Stretch(run.span, run.verdict, jets_over(cue, Span { ..run.span, hold })))
   }
 
-  proof if runs.size > 0 { played_fairly(pump, booked, cue, runs, stretches) }
-  proof if runs.size > 0 { played_safely(pump, booked, cue, runs, stretches, runs.size) }
-  proof if runs.size == 1 { lone_run_is_the_whole(pump, booked, cue, runs) }
+  proof if runs.size > 0 { played_fairly(pump, booked.shots, cue, runs, stretches) }
+  proof if runs.size > 0 {
+    played_safely(pump, booked.shots, cue, runs, stretches, runs.size)
+  }
+
+  proof if runs.size == 1 { lone_run_is_the_whole(pump, booked.shots, cue, runs) }
   stretches
 }
 
-fn find_runs(pump: Pump, booked: [Shot], cue: Cue) -> List<Run> {
-  proved require is_safe(pump, booked)
+fn find_runs(pump: Pump, booked: Bookings, cue: Cue) -> List<Run> {
+  proved require is_safe(pump, booked.shots)
   claim if cue.pieces.is_empty() {
     result.is_empty()
   } else {
-    are_runs(pump, booked, cue, cue.pieces.size, result)
+    are_runs(pump, booked.shots, cue, cue.pieces.size, result)
   }
 
   var runs = List<Run>()
   for done, piece in cue.pieces {
-    invariant if done == 0 { runs.is_empty() } else { are_runs(pump, booked, cue, done, runs) }
+    invariant if done == 0 {
+      runs.is_empty()
+    } else {
+      are_runs(pump, booked.shots, cue, done, runs)
+    }
 
     spec before = runs
     verdict = judge(pump, booked, jets_over(cue, piece), cue.floor)
     if runs.last() is some(last) and last.verdict.level() == verdict.level() {
       runs[runs.size - 1].span.hold += piece.hold
-      proof last_run_grows(pump, booked, cue, done, before, runs)
+      proof last_run_grows(pump, booked.shots, cue, done, before, runs)
     } else {
       runs.push(Run { span: piece, verdict })
-      proof new_run_starts(pump, booked, cue, done, before, verdict)
+      proof new_run_starts(pump, booked.shots, cue, done, before, verdict)
     }
   }
 

@@ -1,5 +1,6 @@
 // Finds the highest level at which some jets fit beside the shots that are already booked.
-import ./clash { Clash, find_clash, is_safe, would_happen }
+import ./bookings { Bookings }
+import ./clash { Clash, can_play, find_clash, is_safe, would_happen }
 import ./launch { Shot, launch }
 import ./show { Jet, Level, Pump }
 
@@ -63,20 +64,26 @@ pub spec fn shots_at(jets: [Jet], level: Level) -> [Shot] { jets.map(jet => laun
 
 // A lower jet leaves later, so it can meet a clash that a higher one misses. That's why this tries
 // every level, and doesn't bisect.
-pub fn judge(pump: Pump, booked: [Shot], jets: [Jet], floor: Level) -> Verdict {
-  proved require is_safe(pump, booked)
-  claim is_highest(pump, booked, jets, floor, result.level())
-  claim has_true_reason(pump, booked, jets, floor, result)
+pub fn judge(pump: Pump, booked: Bookings, jets: [Jet], floor: Level) -> Verdict {
+  proved require is_safe(pump, booked.shots)
+  claim is_highest(pump, booked.shots, jets, floor, result.level())
+  claim has_true_reason(pump, booked.shots, jets, floor, result)
 
-  var clash = find_clash(pump, booked, launch_all(jets, 100)) else return :full
-  for level in reverse floor..100 {
-    // The clash in hand is always that of the last level that was refused.
-    invariant would_happen(clash, pump, booked, shots_at(jets, level))
-
-    clash = find_clash(pump, booked, launch_all(jets, level)) else return :lowered(level, clash)
+  for level in reverse floor..101 {
+    if can_play(pump, booked, launch_all(jets, level)) {
+      if level == 100 { return :full }
+      return :lowered(level, clash_at(pump, booked, jets, level + 1))
+    }
   }
 
-  :dropped(clash)
+  :dropped(clash_at(pump, booked, jets, floor))
+}
+
+fn clash_at(pump: Pump, booked: Bookings, jets: [Jet], level: Level) -> Clash {
+  proved require is_safe(pump, booked.shots)
+  claim would_happen(result, pump, booked.shots, shots_at(jets, level))
+
+  find_clash(pump, booked, launch_all(jets, level)) else panic("this level was refused")
 }
 
 pub fn launch_all(jets: [Jet], level: Level) -> List<Shot> {
