@@ -104,8 +104,19 @@ fn find_busy_valve(booked: Bookings, added: [Shot]) -> Clash? {
 
 // Returns the position of the first added shot whose valve a booked or an earlier one has.
 fn first_blocked(booked: Bookings, added: [Shot]) -> Size? {
+  proved require take_turns(booked.shots)
+  claim (result is none) == take_turns(booked.shots + added)
+  claim if result is some(i) {
+    i < added.size and (has_conflict(booked.shots, added[i]) or has_conflict(added[..i], added[i]))
+  }
+
   var last_shut = Map<Size, Int>()  // This saves looking back through a long wave for every shot.
   for i, shot in added {
+    invariant take_turns(booked.shots + added[..i])
+    invariant every earlier in added[..i] {
+      last_shut.get(earlier.valve) is some(at) and earlier.shut_at <= at
+    }
+
     if booked.blocks(shot) { return i }
     free_at = last_shut.get(shot.valve) else shot.open_at
     if shot.open_at < free_at and first_conflict(added[..i], shot) is not none { return i }
@@ -113,6 +124,12 @@ fn first_blocked(booked: Bookings, added: [Shot]) -> Size? {
   }
 
   none
+}
+
+pub spec fn has_conflict(others: [Shot], shot: Shot) -> Bool {
+  any other in others {
+    other.valve == shot.valve and other.overlaps(shot.open_at, shot.shut_at)
+  }
 }
 
 // Returns a time when one of the others has the shot's valve.
@@ -131,6 +148,7 @@ fn find_overload(pump: Pump, booked: Bookings, added: [Shot]) -> Int? {
   claim if result is none { within_flow(pump, booked.shots + added) }
 
   from = try first_overload(pump, booked, added)
+  proof rises_at_an_opening(booked.shots + added, from)
   overloaded_opening(pump, booked, added, from, booked.shots)
     else overloaded_opening(pump, booked, added, from, added)
 }
@@ -144,12 +162,27 @@ fn overloaded_opening(
   from: Instant,
   suspects: [Shot],
 ) -> Int? {
+  proved require any own in added { own.open_at <= from }
+  claim if result is some(at) { demand(booked.shots + added, at) > pump.flow }
+  claim if result is none {
+    every shot in suspects {
+      if from <= shot.open_at and any own in added { shot.open_at < own.shut_at } {
+        demand(booked.shots + added, shot.open_at) <= pump.flow
+      }
+    }
+  }
+
   steps = load.steps(added)
   end = (try steps.last()).at
 
   // A search that clears one opening usually clears the next ones too.
   var clear_from = from, clear_to = from
-  for shot in suspects {
+  for done, shot in suspects {
+    invariant every at in clear_from..clear_to { demand(booked.shots + added, at) <= pump.flow }
+    invariant every seen in suspects[..done] {
+      if from <= seen.open_at < end { demand(booked.shots + added, seen.open_at) <= pump.flow }
+    }
+
     at = shot.open_at
     if at < from or end <= at or clear_from <= at < clear_to { continue }
 
@@ -165,8 +198,18 @@ fn overloaded_opening(
 
 // Returns the earliest time when the pump would be overloaded.
 fn first_overload(pump: Pump, booked: Bookings, added: [Shot]) -> Instant? {
+  proved require within_flow(pump, booked.shots)
+  claim if result is some(first) { demand(booked.shots + added, first) > pump.flow }
+  claim every at: Int {
+    if result is none or at < (result else 0) { demand(booked.shots + added, at) <= pump.flow }
+  }
+
   steps = load.steps(added)
   for i in 1..steps.size {
+    invariant every at: Int {
+      if steps.size > 0 and at < steps[i - 1].at { demand(booked.shots + added, at) <= pump.flow }
+    }
+
     step = steps[i - 1]
     if booked.first_demand_over(step.at, steps[i].at, pump.flow - step.flow) is some(at) {
       return at
@@ -174,18 +217,4 @@ fn first_overload(pump: Pump, booked: Bookings, added: [Shot]) -> Instant? {
   }
 
   none
-}
-
-// Every valve that's open at some time was also open when the latest of them opened.
-proof fn peaks_at_an_opening(shots: [Shot], limit: Int, at: Int) {
-  require limit >= 0, every shot in shots { demand(shots, shot.open_at) <= limit }
-  claim demand(shots, at) <= limit
-
-  if shots.filter(shot => shot.open_at <= at).max_by(shot => shot.open_at) is some(latest) {
-    sum_le(
-      shots,
-      shot => if shot.open_at <= at < shot.shut_at { shot.flow } else { 0 },
-      shot => if shot.open_at <= latest.open_at < shot.shut_at { shot.flow } else { 0 },
-    )
-  }
 }

@@ -81,6 +81,7 @@ pub fn judge(pump: Pump, booked: Bookings, jets: [Jet], floor: Level) -> Verdict
 
 fn clash_at(pump: Pump, booked: Bookings, jets: [Jet], level: Level) -> Clash {
   proved require is_safe(pump, booked.shots)
+  proved require not is_safe(pump, booked.shots + shots_at(jets, level))
   claim would_happen(result, pump, booked.shots, shots_at(jets, level))
 
   find_clash(pump, booked, launch_all(jets, level)) else panic("this level was refused")

@@ -1,5 +1,11 @@
-// How safety carries over when shots are shortened, joined, or played one after another.
+// When demand can rise, and how safety carries over when shots are shortened, joined, or played one
+// after another.
 part of clash
+
+proof fn rises_at_an_opening(shots: [Shot], at: Int) {
+  require demand(shots, at - 1) < demand(shots, at)
+  claim any shot in shots { shot.open_at == at }
+}
 
 // These are the same valves throwing the same water, though perhaps at other times.
 pub spec fn are_alike(a: [Shot], b: [Shot]) -> Bool {
