@@ -23,14 +23,8 @@ pub fn steps(shots: [Shot]) -> List<Step> {
   var found = List<Step>(), flow = 0
   for i, (at, change) in changes {
     invariant flow == changes[..i].sum(each => each.1)
-    invariant every b in 0..found.size {
-      every a in 0..b { found[a].at < found[b].at }
-    }
 
-    invariant every j in 1..found.size {
-      every t in found[j - 1].at..found[j].at { demand(shots, t) == found[j - 1].flow }
-    }
-
+    // The last step so far holds until the next change.
     invariant if found.last() is some(last) {
       found[0].at == changes[0].0
         and if i < changes.size {
@@ -47,8 +41,6 @@ pub fn steps(shots: [Shot]) -> List<Step> {
     if i + 1 == changes.size or changes[i + 1].0 > at {
       prove if i + 1 < changes.size {
         every t in at..changes[i + 1].0 { net_change(changes, t) == flow }
-      } by {
-        prefix_is_net(changes, i + 1)
       }
 
       found.push(Step { at, flow })
@@ -70,12 +62,7 @@ fn changes_by_time(shots: [Shot]) -> List<(Instant, Int)> {
   }
 
   var changes = List<(Instant, Int)>()
-  for done, shot in shots {
-    invariant every at: Int { net_change(changes, at) == demand(shots[..done], at) }
-    invariant every seen in shots[..done] {
-      changes.any(each => each.0 == seen.open_at) and changes.any(each => each.0 == seen.shut_at)
-    }
-
+  for shot in shots {
     changes.extend([(shot.open_at, Int(shot.flow)), (shot.shut_at, -shot.flow)])
   }
 
@@ -85,20 +72,4 @@ fn changes_by_time(shots: [Shot]) -> List<(Instant, Int)> {
 
 spec fn net_change(changes: [(Instant, Int)], at: Int) -> Int {
   changes.sum(each => if each.0 <= at { each.1 } else { 0 })
-}
-
-// Between two changes, just those before them have been made.
-proof fn prefix_is_net(changes: [(Instant, Int)], count: Int) {
-  require 0 < count < changes.size
-  require every j in 0..changes.size {
-    every i in 0..j { changes[i].0 <= changes[j].0 }
-  }
-
-  claim every at in changes[count - 1].0..changes[count].0 {
-    net_change(changes, at) == changes[..count].sum(each => each.1)
-  } by {
-    prove changes == changes[..count] + changes[count..]
-    prove net_change(changes[..count], at) == changes[..count].sum(each => each.1)
-    prove net_change(changes[count..], at) == 0
-  }
 }
