@@ -282,6 +282,34 @@ test "a mistake in a flush exits with 1, and names its line" with scenarios {
   })
 }
 
+test "a lone CR ends a comment, and counts as a line's end in the report" with scenarios {
+  with_tool(() => {
+    write_file(
+      "old",
+      "pump flow=40l/min head=3m # my pump\rnozzle a x=0m bore=5mm\rjet j nozzles=a at=1s height=1m\r",
+    )
+    expect run_command("old").stdout == """
+      1 cue: 1 in full, 0 lowered, 0 dropped
+      valves: 1 opening, from 0.549 s to 1.049 s
+      pump: busiest at 0.549 s, with 5.218 of 40.000 l/min
+
+      """
+
+    write_file(
+      "mixed",
+      "pump flow=40l/min head=1.5m\r\nnozzle a x=0m bore=5mm\n\r# the opening\r"
+        + "jet j nozzles=a at=1s height=2m\r\njet k nozzles=a at=3s height=1m\n",
+    )
+    expect run_command("mixed").stdout == """
+      2 cues: 1 in full, 1 lowered, 0 dropped
+      lowered j (line 5, at 1.000 s) to 75%: any higher, nozzle a would need more than the pump's head
+      valves: 2 openings, from 0.447 s to 3.049 s
+      pump: busiest at 0.447 s, with 6.390 of 40.000 l/min
+
+      """
+  })
+}
+
 const evening: Str = embed "../examples/evening.show"
 
 // A thorough run also damages this show, which has every kind of line.
