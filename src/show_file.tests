@@ -61,6 +61,33 @@ test "a file from Windows reads the same" {
   expect parse("\u{feff}" + garden.replace("\n", "\r\n")) == parse(garden)
 }
 
+// Ends each line in any of the three ways, but never lets a CR and the next line's LF pair up.
+fn with_any_endings(lines: [Str], edit pick: random.Rng) -> Text {
+  var text = ""
+  for line in lines {
+    text.add(line)
+    text.add(["\r", "\r\n", "\n"][pick.below(if text.ends_with("\r") { 2 } else { 3 })])
+  }
+
+  text
+}
+
+test "a show reads the same, with the same line numbers, however its lines end" (seed: u64) {
+  var pick = random.new(seed)
+  jet = "jet j nozzles=a beat=1 height=1m"
+  choices = ["", " ", "#", "# a note", jet, "{jet} # a note"]
+  lines = garden.lines() + List.filled_by(pick.below(9), _ => choices[pick.below(choices.size)])
+  text = with_any_endings(lines, edit pick)
+  expect parse(text) == parse(lines.join("\n"))
+
+  _ = parse("{text}geyser{each("", "\r", "\n", "\r\n")}") catch e {
+    expect e.line == lines.size + 1
+    return
+  }
+
+  panic("the last line was lost")
+}
+
 test "a jet cue throws all of its nozzles together" {
   cue = cues("jet été nozzles=b,a beat=3 height=2m hold=2beats priority=4 floor=80%")[0]
   expect peaks(cue) == [("b", 1000, 2000), ("a", 1000, 2000)]
