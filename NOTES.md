@@ -17,6 +17,7 @@ None.
 7. The flush changes no cue. Each one plays, and is reported, exactly as it would without it.
 8. The flush has shut at least a second before the music starts, and before any cue's valve is
    ordered open.
+9. A show reads the same whichever line endings it has.
 
 ## Other rules
 
@@ -34,7 +35,7 @@ None.
   down as the head does.
 - Times are rounded to the nearest millisecond, except that a valve's closing delay goes up, and a
   `hold` goes down, so that a jet can end just as the next one of its height begins.
-- A show file is UTF-8, and its lines end with LF or CR LF. A CR by itself doesn't end a comment.
+- A show file is UTF-8, and LF, CR LF and a lone CR each end one line, in any mixture.
 - A name can have any letters but combining marks, which rules out most Hindi and Thai words, and an
   accent that's typed apart from its letter.
 - A show is meant to last a song or an hour. Planning time grows with the square of the cues: about

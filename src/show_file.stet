@@ -20,7 +20,7 @@ pub fn parse(text: Str) -> Show {
   }
 
   var draft = Draft {}
-  for index, line in text.trim_prefix("\u{feff}").lines() {
+  for index, line in with_lf_endings(text.trim_prefix("\u{feff}")).lines() {
     draft.add_line(line, index + 1) catch e {
       fail InvalidShow { line: index + 1, message: e.message }
     }
@@ -38,6 +38,9 @@ pub fn parse(text: Str) -> Show {
 
   Show { pump, tempo: draft.tempo, nozzles, cues: draft.cues, flush: draft.flush }
 }
+
+// LF, CR LF and a lone CR each end one line.
+fn with_lf_endings(text: Str) -> Text { text.replace("\r\n", "\n").replace("\r", "\n") }
 
 type CueKind = jet | wave | meet
 
