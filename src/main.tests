@@ -310,6 +310,56 @@ test "a lone CR ends a comment, and counts as a line's end in the report" with s
   })
 }
 
+test "jets stay on the beat for an hour at a tempo with six decimals" with scenarios {
+  with_tool(() => {
+    write_file(
+      "precise",
+      """
+        tempo 133.333333
+        pump flow=40l/min head=3m
+        nozzle a x=0m bore=4mm
+        jet j nozzles=a beat=1,801,8001 height=1m
+        """,
+    )
+    expect run_command("precise --out out").stdout == """
+      3 cues: 3 in full, 0 lowered, 0 dropped
+      valves: 3 openings, from -0.451 s to 3600.049 s
+      pump: busiest at -0.451 s, with 3.340 of 40.000 l/min
+
+      """
+
+    expect saved_in("out").0.lines().filter(row => row.contains(",open,")).join("\n") == """
+      -0.451,a,open,4.429,3.340,j,0.000
+      359.549,a,open,4.429,3.340,j,360.000
+      3599.549,a,open,4.429,3.340,j,3600.000
+      """
+  })
+}
+
+test "a hold, a split and a step count a tempo's fourth decimal" with scenarios {
+  with_tool(() => {
+    write_file(
+      "precise",
+      """
+        tempo 119.9996
+        pump flow=40l/min head=3m
+        nozzle a x=0m bore=4mm
+        nozzle b x=1m bore=4mm
+        jet long nozzles=a beat=1 height=1m hold=7200beats split=600beats floor=100%
+        jet solo nozzles=a beat=6401 height=2m priority=1
+        wave echo nozzles=b,b beat=1 step=3600beats height=2m
+        """,
+    )
+    expect run_command("precise").stdout == """
+      3 cues: 2 in full, 0 lowered, 0 dropped, 1 in part
+      paused long (line 5, from 3000.010 s to 3300.011 s): nozzle a would be busy with solo at 3199.372 s
+      valves: 5 openings, from -0.639 s to 3599.561 s
+      pump: busiest at -0.451 s, with 8.063 of 40.000 l/min
+
+      """
+  })
+}
+
 const evening: Str = embed "../examples/evening.show"
 
 // A thorough run also damages this show, which has every kind of line.
