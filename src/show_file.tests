@@ -113,6 +113,54 @@ test "a wave's steps add up without drifting off the beat" {
     == [("a", 0, 1000), ("b", 667, 2000), ("a", 1333, 3000), ("b", 2000, 4000)]
 }
 
+// Returns how many nanoseconds later this time is than so many beats. The beats and the tempo are
+// in millionths.
+fn nanos_late(ms: Int, beats: Int, tempo: Int) -> Int {
+  Int((i128(ms) * tempo - i128(beats) * 60_000) * 1_000_000 / tempo)
+}
+
+// Returns a tempo from 1 to 1000, and the beats in half a day of it.
+fn any_tempo(edit pick: random.Rng) -> (Int, Int) {
+  tempo = pick.between(1_000_000, [2_000_000, 200_000_000, 1_000_000_000][pick.below(3)])
+  (tempo, 720 * tempo)
+}
+
+fn cue_at(tempo: Int, line: Str) -> Cue {
+  parse("tempo {fine(tempo)}\npump flow=9l/min head=1m\nnozzle a x=0m bore=5mm\n{line}").cues[0]
+}
+
+// A time goes up to a whole nanosecond before it's rounded, and a peak is the sum of two.
+test "every jet of a long wave peaks at the millisecond nearest its beat" (seed: u64) {
+  var pick = random.new(seed)
+  (tempo, half_day) = any_tempo(edit pick)
+  (start, step) = (pick.below(half_day), pick.below(half_day / 1000))
+  times = "beat={fine(1_000_000 + start)} step={fine(step)}beats"
+  for i, each in cue_at(tempo, "wave w nozzles={"a,".repeat(999)}a height=1m {times}").jets {
+    expect -500_000 <= nanos_late(each.peak_at, start + i * step, tempo) <= 500_002
+  }
+}
+
+test "a long hold and all its pieces are timed by the tempo as it's written" (seed: u64) {
+  var pick = random.new(seed)
+  (tempo, half_day) = any_tempo(edit pick)
+  (start, split) = (pick.below(half_day), pick.between(half_day / 9000, half_day / 100))
+  hold = pick.between(split, half_day)
+  times = "beat={fine(1_000_000 + start)} hold={fine(hold)}beats split={fine(split)}beats"
+  cue = cue_at(tempo, "jet j nozzles=a height=1m {times}")
+  expect -1_000_000 < nanos_late(cue.jets[0].hold, hold, tempo) <= 1
+  expect cue.pieces.size == hold / split
+  for i, piece in cue.pieces {
+    expect -500_000 <= nanos_late(piece.peak_at, start + i * split, tempo) <= 500_002
+  }
+}
+
+test "a tempo has to be from 1 to 1000 as it's written" {
+  pump = "\npump flow=9l/min head=1m"
+  expect parse("tempo {each("1", "1000")}{pump}").tempo is not none
+  outside = each("0.999999", "1000.000001")
+  expect parse("tempo {outside}{pump}") fails InvalidShow { line: some(1), .. }
+}
+
 test "however a range is mistyped, it's never read as other heights" {
   heights = [("1m", 1000), ("2.5m", 2500), ("0.5m", 500), ("80cm", 800), ("25m", 25_000)]
   (first, last) = (each(heights), each(heights))
