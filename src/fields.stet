@@ -93,8 +93,9 @@ pub fn Field.color(self) -> Color {
     else fail @wrong("must be one of {Color.all.map(color => color.name).join(", ")}")
 }
 
+// This keeps every decimal, since an error in the tempo would add up with each beat.
 pub fn Field.tempo(self) -> Tempo {
-  Tempo.of(@measure([unit("", 1000)])) else fail @wrong("must be from 1 to 1000")
+  Tempo.of(@measure([unit("", 1_000_000)])) else fail @wrong("must be from 1 to 1000")
 }
 
 // A time of up to a day in nanoseconds, so that a wave's steps can add up before they're rounded.
@@ -120,7 +121,9 @@ pub fn ExactTime.new(nanos: Nanos) -> ExactTime { ExactTime { scaled: nanos, sca
 pub fn Field.exact_duration(self, tempo: Tempo?) -> ExactTime {
   _ = @duration(tempo)  // This refuses one that's out of range.
   (number, found) = @number_and_unit(@duration_units(tempo))
-  ExactTime { scaled: i128(number.units) * found.worth, scale: found.per * 1_000_000 }
+
+  // A number counts millionths, and each unit of time is worth a whole number of millions.
+  ExactTime { scaled: i128(number.units) * (found.worth / 1_000_000), scale: found.per }
 }
 
 // Returns how long this many of them take.
@@ -156,7 +159,7 @@ fn Field.duration_units(self, tempo: Tempo?) -> List<Unit> {
 }
 
 fn Field.beat_unit(self, suffix: Str, tempo: Tempo?) -> Unit {
-  unit(suffix, 60_000_000_000_000, per: tempo else fail @wrong("needs a tempo line above it"))
+  unit(suffix, 60_000_000_000_000_000, per: tempo else fail @wrong("needs a tempo line above it"))
 }
 
 fn Field.millimeters(self, rounding: Round) -> Int {

@@ -21,9 +21,9 @@ test "a head or a height is rounded down, and a bore up" {
 }
 
 test "beats follow the tempo, and beat 1 is the start" {
-  expect field(each("1.5beats", "1.5beat", "750ms", "0.75s")).duration(120_000) == 750_000_000
-  expect field("1").beat(90_000) == 0
-  expect field("3001").beat(90_000) == 2_000_000_000_000
+  expect field(each("1.5beats", "1.5beat", "750ms", "0.75s")).duration(120_000_000) == 750_000_000
+  expect field("1").beat(90_000_000) == 0
+  expect field("3001").beat(90_000_000) == 2_000_000_000_000
 }
 
 test "a value that can't be used says why" {
@@ -34,9 +34,12 @@ test "a value that can't be used says why" {
     message: "k=2beats needs a tempo line above it",
   }
 
-  expect field("0.5").beat(1000) fails Mistake { message: "k=0.5 is before beat 1" }
-  expect field("2s").beat(1000) fails Mistake { message: "k=2s takes no unit" }
-  expect field("999999999999").beat(1000) fails Mistake { message: "k=999999999999 is too large" }
+  expect field("0.5").beat(1_000_000) fails Mistake { message: "k=0.5 is before beat 1" }
+  expect field("2s").beat(1_000_000) fails Mistake { message: "k=2s takes no unit" }
+  expect field("999999999999").beat(1_000_000) fails Mistake {
+    message: "k=999999999999 is too large",
+  }
+
   expect field("a,,b").items() fails Mistake { message: "k=a,,b has an empty item" }
   expect field(each("", "m", "1.2.3m", "nanm", "1e3m", "99999999999999999999m"))
     .height() fails Mistake { .. }
@@ -52,7 +55,7 @@ test "a value just outside its range is refused" {
   expect field(each("0%", "100.1%")).level() fails Mistake { .. }
   expect field(each("1.5", "-1000001", "1000001")).priority() fails Mistake { .. }
   expect field(each("0.999", "1000.001")).tempo() fails Mistake { .. }
-  expect field("1442").beat(1000) fails Mistake { .. }
+  expect field("1442").beat(1_000_000) fails Mistake { .. }
 }
 
 test "a field that's missing, repeated or left over is a mistake" {

@@ -11,7 +11,7 @@ pub type Delay = Int where 0 <= it <= 60_000
 pub type Time = Int where 0 <= it <= 86_400_000
 pub type Capacity = Int where 1 <= it <= 1_000_000_000
 pub type Priority = Int where -1_000_000 <= it <= 1_000_000
-pub type Tempo = Int where 1000 <= it <= 1_000_000  // Thousandths of a beat a minute.
+pub type Tempo = Int where 1_000_000 <= it <= 1_000_000_000  // Millionths of a beat a minute.
 
 // When a jet peaks. The flush can be a whole hold before the music, and so before any cue.
 pub type PeakTime = Int where -172_800_000 <= it <= 86_400_000

@@ -50,16 +50,16 @@ data Tick { at: Int, label: Text }
 // Marks beats if there's a tempo, and otherwise seconds, skipping enough that the labels fit. They
 // get none of the room that the `lead` milliseconds before the music take.
 fn ticks(stage: Stage, tempo: Tempo?, lead: Int = 0) -> List<Tick> {
-  per_minute = tempo else 60_000
-  last = stage.end * per_minute / 60_000_000
-  across = (lead + stage.end) * per_minute / 60_000_000
+  per_minute = tempo else 60_000_000
+  last = stage.end * per_minute / 60_000_000_000
+  across = (lead + stage.end) * per_minute / 60_000_000_000
   var stride = 1
   while across / stride >= most_ticks { stride *= 2 }
 
   List.filled_by(last / stride + 1, i => {
     count = i * stride
     label = if tempo is none { "{count} s" } else { "beat {count + 1}" }
-    Tick { at: count * 60_000_000 / per_minute, label }
+    Tick { at: count * 60_000_000_000 / per_minute, label }
   })
 }
 

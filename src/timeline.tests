@@ -7,10 +7,15 @@ fn until(end: Int) -> Stage {
 }
 
 test "the ticks are beats if there's a tempo, and otherwise seconds" {
-  expect ticks(until(1000), 120_000).map(tick => (tick.at, tick.label))
+  expect ticks(until(1000), 120_000_000).map(tick => (tick.at, tick.label))
     == [(0, "beat 1"), (500, "beat 2"), (1000, "beat 3")]
   expect ticks(until(1500), none).map(tick => tick.label) == ["0 s", "1 s"]
-  expect 10 <= ticks(until(86_400_000), 1_000_000).size <= 20
+  expect 10 <= ticks(until(86_400_000), 1_000_000_000).size <= 20
+}
+
+test "the ticks stay on the beat at a precise tempo" {
+  expect ticks(until(3_700_000), 133_333_333).map(tick => (tick.at, tick.label)).last()
+    == (3_686_400, "beat 8193")
 }
 
 test "a cue that's dropped after the last water is still on the timeline" {
