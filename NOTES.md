@@ -18,6 +18,7 @@ None.
 8. The flush has shut at least a second before the music starts, and before any cue's valve is
    ordered open.
 9. A show reads the same whichever line endings it has.
+10. Rounding never builds up: a jet in the last hour of a show is as near its beat as one in the first.
 
 ## Other rules
 
@@ -35,6 +36,8 @@ None.
   down as the head does.
 - Times are rounded to the nearest millisecond, except that a valve's closing delay goes up, and a
   `hold` goes down, so that a jet can end just as the next one of its height begins.
+- A tempo counts exactly as it's written, to all six decimals, for `beat` and for any `hold`, `step`
+  or `split` in beats. As written, it must be from 1 to 1000.
 - A show file is UTF-8, and LF, CR LF and a lone CR each end one line, in any mixture.
 - A name can have any letters but combining marks, which rules out most Hindi and Thai words, and an
   accent that's typed apart from its letter.

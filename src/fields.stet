@@ -98,7 +98,7 @@ pub fn Field.tempo(self) -> Tempo {
   Tempo.of(@measure([unit("", 1_000_000)])) else fail @wrong("must be from 1 to 1000")
 }
 
-// A time of up to a day in nanoseconds, so that a wave's steps can add up before they're rounded.
+// A time of up to a day in nanoseconds, so that a cue's moment and a step add up before rounding.
 // It's rounded up, so that a time on a half millisecond goes the same way whatever added up to it.
 pub type Nanos = Int where 0 <= it <= 86_400_000_000_000
 
@@ -113,7 +113,7 @@ pub fn Field.time(self) -> Nanos { @nanos(time_units()) }
 pub fn Field.duration(self, tempo: Tempo?) -> Nanos { @nanos(@duration_units(tempo)) }
 
 // A duration as it's written, which is `scaled / scale` nanoseconds. Even a nanosecond of rounding
-// would make eight beats too short for eight pieces of one.
+// would make eight beats too short for eight pieces of one, and would build up along a wave.
 pub type ExactTime { scaled: i128, scale: Int }
 
 pub fn ExactTime.new(nanos: Nanos) -> ExactTime { ExactTime { scaled: nanos, scale: 1 } }
@@ -127,8 +127,9 @@ pub fn Field.exact_duration(self, tempo: Tempo?) -> ExactTime {
 }
 
 // Returns how long this many of them take.
-pub fn ExactTime.nanos(self, count: Int, rounding: Round) -> Int {
-  Int((@scaled * count).div_round(@scale, rounding) else panic("the scale isn't 0"))
+pub fn ExactTime.nanos(self, count: Int, rounding: Round) -> Nanos {
+  total = (@scaled * count).div_round(@scale, rounding) else panic("the scale isn't 0")
+  Nanos.of(total) else fail mistake("the cue runs past 24 hours")
 }
 
 // Returns how many whole ones fit in the other.

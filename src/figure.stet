@@ -1,11 +1,11 @@
 // The shapes that a cue can make, and what each asks of its nozzles.
-import ./fields { Nanos, mistake }
+import ./fields { ExactTime, mistake }
 import ./show { Height, Nozzle }
 
 pub type Figure =
-  | jet(Height)                                     // The nozzles all peak together.
-  | wave(step: Nanos, first: Height, last: Height)  // They peak one after another.
-  | meet                                            // Two arcs peak at the same point.
+  | jet(Height)                                         // The nozzles all peak together.
+  | wave(step: ExactTime, first: Height, last: Height)  // They peak one after another.
+  | meet                                                // Two arcs peak at the same point.
 
 // One nozzle's part in a figure. It peaks this many nanoseconds after the cue's moment.
 pub data Part { nozzle: Nozzle, after: Int, height: Height }
@@ -29,13 +29,9 @@ pub fn Figure.parts(self, nozzles: [Nozzle]) -> List<Part> {
     :jet(height) => together(nozzles, height)
     :wave(step, first, last) => {
       if nozzles.size < 2 { fail mistake("a wave needs at least two nozzles") }
-      if Nanos.of(i128(step) * (nozzles.size - 1)) is none {
-        fail mistake("the cue runs past 24 hours")
-      }
-
       List.filled_by(nozzles.size, i => Part {
         nozzle: nozzles[i],
-        after: step * i,
+        after: step.nanos(i, :up),
         height: first + (last - first) * i / (nozzles.size - 1),
       })
     }

@@ -9,9 +9,12 @@ fn leaning(valve: Size, x: Position, degrees: Int) -> Nozzle {
 
 test "a wave steps evenly in time and in height, up or down" {
   nozzles = [leaning(0, 0, 0), leaning(1, 500, 0), leaning(0, 0, 0)]
-  expect Figure.wave(250, 1000, 2000).parts(nozzles).map(part => (part.after, Int(part.height)))
+  expect Figure.wave(ExactTime(250), 1000, 2000)
+      .parts(nozzles)
+      .map(part => (part.after, Int(part.height)))
     == [(0, 1000), (250, 1500), (500, 2000)]
-  expect Figure.wave(0, 2000, 10).parts(nozzles).map(part => Int(part.height)) == [2000, 1005, 10]
+  expect Figure.wave(ExactTime(0), 2000, 10).parts(nozzles).map(part => Int(part.height))
+    == [2000, 1005, 10]
 }
 
 test "arcs at 45 degrees meet at a quarter of their gap, in either order" {

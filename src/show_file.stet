@@ -162,7 +162,7 @@ fn Draft.figure(self, kind: CueKind, edit fields: Fields) -> Figure {
 
       (first, last) = heights.value.cut_text("..")
       :wave(
-        fields.required("step").duration(@tempo),
+        fields.required("step").exact_duration(@tempo),
         Field { ..heights, value: first }.height(),
         Field { ..heights, value: last else first }.height(),
       )
