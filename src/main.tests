@@ -360,6 +360,23 @@ test "a hold, a split and a step count a tempo's fourth decimal" with scenarios 
   })
 }
 
+test "a hold with no unit is offered beats, and a jet's range is told of waves" with scenarios {
+  with_tool(() => {
+    (fields, message) = each(
+      ("at=1s height=1m hold=2", "hold=2 needs a unit: s or ms or beats"),
+      (
+        "at=1s height=30cm..1m",
+        "height=30cm..1m is a range, and only a wave's height takes a range",
+      ),
+      ("at=1s..2s height=1m", "at=1s..2s is a range, and only a wave's height takes a range"),
+    )
+    garden = "tempo 100\npump flow=40l/min head=3m\nnozzle a x=0m bore=5mm"
+    write_file("bad", "{garden}\njet j nozzles=a {fields}\n")
+    expect run_command("bad")
+      == CommandResult { exit_code: 1, stderr: "fountain: line 4: {message}\n" }
+  })
+}
+
 const evening: Str = embed "../examples/evening.show"
 
 // A thorough run also damages this show, which has every kind of line.
