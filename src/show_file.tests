@@ -236,3 +236,66 @@ test refusal {
   "meet m nozzles=a,b beat=1"                   => "a and b don't lean toward each other, so their arcs can't meet"
   "meet m nozzles=a,b beat=1 floor=50%"         => "floor=50% doesn't belong on this line"
 }
+
+// This has every number that a show can have, on every kind of line.
+const every_number = """
+  tempo 120
+  pump flow=40l/min head=3m
+  nozzle a x=-1m bore=5mm tilt=20deg open=80ms close=120ms
+  nozzle b x=1m bore=4mm tilt=-20deg
+  flush height=30cm hold=2s
+  jet j nozzles=a beat=3 height=1m hold=2s split=1s floor=40% priority=1
+  wave w nozzles=a,b at=9s step=1s height=1m hold=2s floor=40% priority=1
+  meet m nozzles=a,b at=20s hold=2s split=1s priority=1
+  """
+
+// One of those numbers, and the text on either side of it.
+data Slot { line: Int, kind: Text, key: Text, value: Text, before: Text, after: Text }
+
+fn slots() -> List<Slot> {
+  var found = List<Slot>(), line_start = 0
+  for index, line in every_number.lines() {
+    kind = line.cut(' ').0
+    var end = line_start - 1
+    for word in line.split(' ') {
+      end += 1 + word.size
+      (key, written) = word.cut('=')
+      value = written else word
+      if not value.bytes.any(byte => byte.is_digit()) { continue }
+      (before, after) = (every_number[..end - value.size], every_number[end..])
+      found.push(Slot { line: index + 1, kind, key, value, before, after })
+    }
+
+    line_start += line.size + 1
+  }
+
+  found
+}
+
+// Returns the message for the show with this value in the slot, or none if it's accepted.
+fn Slot.refusal(self, value: Str) -> Text? {
+  _ = parse("{@before}{value}{@after}") catch e {
+    expect e.line == @line
+    return e.message
+  }
+
+  none
+}
+
+test "a number with a wrong unit or none is offered beats just where they'd be accepted" {
+  expect slots().size == 29
+  slot = each(slots())
+  message = slot.refusal(each("2", "2sec")) else return
+  expect message.contains("beats") == (slot.refusal("2beats") is none)
+}
+
+test "a range is accepted as a wave's height, and anywhere else is told just that" {
+  slot = each(slots())
+  message = slot.refusal("{each(slot.value, "1")}..{slot.value}")
+  if (slot.kind, slot.key) == ("wave", "height") {
+    expect slot.refusal("{slot.value}..2m") is none
+    expect slot.refusal("1m..2m..3m")?.contains("write a range as 1m..2m") == true
+  } else {
+    expect message?.ends_with("only a wave's height takes a range") == true
+  }
+}
