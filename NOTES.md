@@ -43,7 +43,10 @@ None.
   accent that's typed apart from its letter.
 - A show is meant to last a song or an hour. Planning time grows with the square of the cues: about
   2 s for 6,000 crowded ones, and 45 s for 24,000. Each piece of a split cue counts as a cue.
-- A range with three dots is refused, since `1m...2m` could end at 2 m or at 0.2 m.
+- A range with three dots is refused, since `1m...2m` could end at 2 m or at 0.2 m. So is one with
+  three ends. Any other number with `..` in it is told that only a wave's height takes a range.
+- A `hold`, `step` or `split` with a wrong unit or none is offered `beats`, even if there's no tempo
+  line yet. No other number is.
 - A cue that asks for more than the pump can give by itself, or needs a valve that's still busy, is
   lowered or dropped like one that competes for flow. It isn't a mistake in the show file.
 - The report lists cues by time. Its reason is what went wrong at the last level that was refused.

@@ -84,6 +84,7 @@ pub fn Field.level(self) -> Level {
 }
 
 pub fn Field.priority(self) -> Priority {
+  @refuse_range()
   number = @value.to_int() else fail @wrong("must be a whole number")
   Priority.of(number) else fail @wrong("must be from -1000000 to 1000000")
 }
@@ -107,10 +108,10 @@ pub const nanos_per_ms = 1_000_000
 pub fn nearest_ms(nanos: Int) -> Int { (nanos + nanos_per_ms / 2) / nanos_per_ms }
 
 // Reads a time such as `250ms` or `1.5s`.
-pub fn Field.time(self) -> Nanos { @nanos(time_units()) }
+pub fn Field.time(self) -> Nanos { @nanos(@number_and_unit(time_units())) }
 
 // Reads a time, or a number of beats such as `2beats`.
-pub fn Field.duration(self, tempo: Tempo?) -> Nanos { @nanos(@duration_units(tempo)) }
+pub fn Field.duration(self, tempo: Tempo?) -> Nanos { @nanos(@written_duration(tempo)) }
 
 // A duration as it's written, which is `scaled / scale` nanoseconds. Even a nanosecond of rounding
 // would make eight beats too short for eight pieces of one, and would build up along a wave.
@@ -120,7 +121,7 @@ pub fn ExactTime.new(nanos: Nanos) -> ExactTime { ExactTime { scaled: nanos, sca
 
 pub fn Field.exact_duration(self, tempo: Tempo?) -> ExactTime {
   _ = @duration(tempo)  // This refuses one that's out of range.
-  (number, found) = @number_and_unit(@duration_units(tempo))
+  (number, found) = @written_duration(tempo)
 
   // A number counts millionths, and each unit of time is worth a whole number of millions.
   ExactTime { scaled: i128(number.units) * (found.worth / 1_000_000), scale: found.per }
@@ -139,6 +140,7 @@ pub fn ExactTime.times_in(self, other: ExactTime) -> Int {
 
 // Reads a beat's number, such as `4.5`, as its time. The music starts on beat 1.
 pub fn Field.beat(self, tempo: Tempo?) -> Nanos {
+  @refuse_range()
   beat = @beat_unit("", tempo)
   (number, _) = @number_and_unit([beat])
   if number < 1 { fail @wrong("is before beat 1") }
@@ -154,9 +156,12 @@ fn unit(suffix: Str, worth: Int, per: Int = 1) -> Unit { Unit { suffix, worth, p
 
 fn time_units() -> List<Unit> { [unit("s", 1_000_000_000), unit("ms", nanos_per_ms)] }
 
-fn Field.duration_units(self, tempo: Tempo?) -> List<Unit> {
-  if not @value.contains("beat") { return time_units() }
-  [@beat_unit("beat", tempo), @beat_unit("beats", tempo)]
+fn Field.written_duration(self, tempo: Tempo?) -> (Number, Unit) {
+  (number, suffix) = @number_and_suffix()
+  if suffix is "beat" | "beats" { return (number, @beat_unit(suffix, tempo)) }
+  found = time_units().first_where(known => known.suffix == suffix)
+    else fail @wrong("needs a unit: s or ms or beats")
+  (number, found)
 }
 
 fn Field.beat_unit(self, suffix: Str, tempo: Tempo?) -> Unit {
@@ -167,8 +172,9 @@ fn Field.millimeters(self, rounding: Round) -> Int {
   @measure([unit("m", 1000), unit("cm", 10), unit("mm", 1)], rounding)
 }
 
-fn Field.nanos(self, units: [Unit]) -> Nanos {
-  Nanos.of(@measure(units, :up)) else fail @wrong("must be from 0s to 24 hours")
+fn Field.nanos(self, written: (Number, Unit)) -> Nanos {
+  (number, found) = written
+  Nanos.of(@convert(number, found, :up)) else fail @wrong("must be from 0s to 24 hours")
 }
 
 fn Field.measure(self, units: [Unit], rounding: Round = :half_up) -> Int {
@@ -178,11 +184,24 @@ fn Field.measure(self, units: [Unit], rounding: Round = :half_up) -> Int {
 
 const number_characters = ascii_set("+-.0123456789")
 
-fn Field.number_and_unit(self, units: [Unit]) -> (Number, Unit) {
+// A wave's height is cut into its two ends before they're read.
+fn Field.refuse_range(self) {
+  if @value.contains("..") {
+    fail @wrong("is a range, and only a wave's height takes a range")
+  }
+}
+
+fn Field.number_and_suffix(self) -> (Number, Str) {
+  @refuse_range()
   end = @value.bytes.skip(0, number_characters)
   number = Number.read(@value[..end])
     else fail @wrong("needs a number, with at most 12 digits before the point and 6 after")
-  found = units.first_where(known => known.suffix == @value[end..]) else {
+  (number, @value[end..])
+}
+
+fn Field.number_and_unit(self, units: [Unit]) -> (Number, Unit) {
+  (number, suffix) = @number_and_suffix()
+  found = units.first_where(known => known.suffix == suffix) else {
     suffixes = units.map(known => known.suffix).join(" or ")
     fail @wrong(if suffixes.is_empty() { "takes no unit" } else { "needs a unit: {suffixes}" })
   }

@@ -45,6 +45,17 @@ test "a value that can't be used says why" {
     .height() fails Mistake { .. }
 }
 
+test "with no tempo, beats are still offered, and a range of them is still called one" {
+  expect field("2").duration(none) fails Mistake { message: "k=2 needs a unit: s or ms or beats" }
+  expect field("1..4").beat(none) fails Mistake {
+    message: "k=1..4 is a range, and only a wave's height takes a range",
+  }
+
+  expect field("1..2beats").duration(none) fails Mistake {
+    message: "k=1..2beats is a range, and only a wave's height takes a range",
+  }
+}
+
 test "a value just outside its range is refused" {
   expect field(each("-1000.001m", "1000.001m")).position() fails Mistake { .. }
   expect field(each("0.099mm", "100.0001mm")).bore() fails Mistake { .. }

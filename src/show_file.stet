@@ -156,7 +156,7 @@ fn Draft.figure(self, kind: CueKind, edit fields: Fields) -> Figure {
     :jet => :jet(fields.required("height").height())
     :wave => {
       heights = fields.required("height")
-      if heights.value.contains("...") {
+      if heights.value.contains("...") or heights.value.count("..") > 1 {
         fail heights.wrong("has too many dots: write a range as 1m..2m or 1m..0.2m")
       }
 
