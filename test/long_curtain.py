@@ -25,7 +25,7 @@ for beat in range(3, PIECES, 5):
 with open("curtain.show", "w") as file:
     file.write("\n".join(lines))
 report = subprocess.check_output([os.environ["PROGRAM"], "curtain.show", "-o", "out"], text=True)
-assert report.startswith("2,001 cues: 2000 in full, 0 lowered, 0 dropped, 1 in part\n")
+assert report.startswith("2,001 cues: 2,000 in full, 0 lowered, 0 dropped, 1 in part\n")
 
 
 def ms(seconds):

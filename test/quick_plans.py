@@ -40,7 +40,7 @@ BANK = [f"n{i}" for i in range(1, 17)]
 report = plan(56, BANK, [
     f"jet pulse nozzles={listed(BANK)} beat={listed(BEATS)} height=2m hold=0.5beats",
 ])
-assert report[0].startswith("6,000 cues: 0 in full, ")
+assert report[0] == "6,000 cues: 0 in full, 6,000 lowered, 0 dropped"
 assert report[1:-2] == [
     f"lowered pulse (line 19, at {at / 1000:.3f} s) to 54%: any higher,"
     f" it would overload the pump at {(at - 533) / 1000:.3f} s, by itself"
@@ -58,7 +58,7 @@ for beats, clash, openings, end in [
         f"jet finale nozzles=a,b,c,d,e,f,g,h beat={beats + 3} height=1.3m hold=2beats",
         f"jet center nozzles=mid beat=1 height=2m hold={beats + 4}beats",
     ])
-    assert report[0].endswith(" in full, 1 lowered, 0 dropped")
+    assert report[0] == f"{beats + 2:,} cues: {beats + 1:,} in full, 1 lowered, 0 dropped"
     assert report[1:] == [
         "lowered center (line 14, at 0.000 s) to 56%: any higher,"
         f" it would overload the pump at {clash} s, beside finale",
