@@ -49,6 +49,7 @@ None.
   line yet. No other number is.
 - A cue that asks for more than the pump can give by itself, or needs a valve that's still busy, is
   lowered or dropped like one that competes for flow. It isn't a mistake in the show file.
+- Every count on the report's first line has commas. Line numbers, times and flows don't.
 - The report lists cues by time. Its reason is what went wrong at the last level that was refused.
 - A closing comes before an opening in the same millisecond.
 - `--out` makes its folder and replaces the two files in it, each one whole. It refuses if either of

@@ -29,8 +29,9 @@ fn tally(outcomes: [Outcome]) -> Text {
   lowered = outcomes.count(outcome => outcome.verdict() is some(:lowered(_, _)))
   dropped = outcomes.count(outcome => outcome.verdict() is some(:dropped(_)))
   in_part = outcomes.count(outcome => outcome.verdict() is none)
-  counts = "{full} in full, {lowered} lowered, {dropped} dropped"
-  more = if in_part > 0 { ", {in_part} in part" } else { "" }
+  counts =
+    "{full.with_commas()} in full, {lowered.with_commas()} lowered, {dropped.with_commas()} dropped"
+  more = if in_part > 0 { ", {in_part.with_commas()} in part" } else { "" }
   "{outcomes.size.with_noun("cue", "cues")}: {counts}{more}"
 }
 

@@ -30,6 +30,16 @@ test "a report counts the cues, lists the setbacks by time, and sums up" {
     """
 }
 
+test "every count on the first line has commas" {
+  split = "jet part nozzles=b at=0s height=4.905m hold=9s split=1s floor=100%"
+  show = show_file.parse(
+    "{garden}jet low nozzles=b at=20s height=10m\njet gone nozzles=b at=30s height=99m\n{split}"
+  )
+  kinds = plan(show.pump, show.cues)
+  expect tally(kinds.flat_map(outcome => List.filled(1001, outcome)))
+    == "4,004 cues: 1,001 in full, 1,001 lowered, 1,001 dropped, 1,001 in part"
+}
+
 test "a cue that's in nobody's way but its own is told so" {
   expect setback_of("jet x nozzles=b at=20s height=10m")
     == "lowered x (line 5, at 20.000 s) to 50%: any higher, nozzle b would need more than the pump's head"
