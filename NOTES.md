@@ -41,8 +41,9 @@ None.
 - A show file is UTF-8, and LF, CR LF and a lone CR each end one line, in any mixture.
 - A name can have any letters but combining marks, which rules out most Hindi and Thai words, and an
   accent that's typed apart from its letter.
-- A show is meant to last a song or an hour. Planning time grows with the square of the cues: about
-  2 s for 6,000 crowded ones, and 45 s for 24,000. Each piece of a split cue counts as a cue.
+- A show is meant to last a song or an hour. One of 6,000 cues plans in a few seconds, however many
+  are lowered or dropped and however long a jet runs. Finding reasons grows with the square of the
+  cues, so 24,000 wide ones that all give way take about 30 s. Each piece of a split cue counts as one.
 - A range with three dots is refused, since `1m...2m` could end at 2 m or at 0.2 m. So is one with
   three ends. Any other number with `..` in it is told that only a wave's height takes a range.
 - A `hold`, `step` or `split` with a wrong unit or none is offered `beats`, even if there's no tempo
@@ -51,6 +52,7 @@ None.
   lowered or dropped like one that competes for flow. It isn't a mistake in the show file.
 - Every count on the report's first line has commas. Line numbers, times and flows don't.
 - The report lists cues by time. Its reason is what went wrong at the last level that was refused.
+  If several things did, it gives the head, or else a busy valve, or else the flow.
 - A closing comes before an opening in the same millisecond.
 - `--out` makes its folder and replaces the two files in it, each one whole. It refuses if either of
   them is the show file. If saving fails, the valve list is the old one or the new one, and the

@@ -39,7 +39,8 @@ mistake in the show, 2 for a wrong option or a file it can't read, and 3 if it c
     meet kiss  nozzles=west,east beat=6,10 hold=2beats priority=1 color=pink
     jet  crown nozzles=mid at=5.4s height=3m floor=30%
 
-List the tempo and the nozzles above the cues that use them. The tempo is needed only for beats.
+List the tempo and the nozzles above the cues that use them. The tempo is needed only for beats. It's
+from 1 to 1000, and counts to all six decimals. Lines can end with LF, CR LF or CR.
 
 | Line | Field | Meaning |
 |-|-|-|
@@ -62,7 +63,8 @@ List the tempo and the nozzles above the cues that use them. The tempo is needed
 | `meet NAME` | | Two arcs peak at one point, whose height follows from the tilts. It's never lowered |
 
 Lengths take `m`, `cm` or `mm`, and heights are from 1 cm to 100 m. Times take `s` or `ms`, up to 24
-hours, and `hold`, `step` and `split` also take `beats`. A name has letters, digits, `_` and `-`.
+hours, and `hold`, `step` and `split` also take `beats`. Only a wave's `height` takes a range. A name
+has letters, digits, `_` and `-`.
 
 A cue that doesn't fit is lowered as a whole, a percent at a time. If it doesn't fit at its floor,
 it's dropped. NOTES.md lists what's assumed about the pump, the valves and the water.
@@ -143,11 +145,11 @@ written before it.
   saving. A run that succeeds has printed the whole report, and with `--out` has saved both files.
 
 The proofs stop at the physics that NOTES.md assumes. They don't say that a run can't crash, fail or
-be slow, and an hour's show with one unsplit jet throughout can take minutes (see REVIEWS.md).
+be slow.
 
 The 0.61 ms leaves out the rounding that's done as the file is read. A cue's time and an `open` delay
-go to the nearest millisecond, and each can move a real peak by another 0.5 ms. The tempo goes to
-three decimals, and that error adds up: at `tempo 133.333333`, jets are 9 ms late after an hour.
+go to the nearest millisecond, and each can move a real peak by another 0.5 ms. The tempo isn't
+rounded.
 
 Three things are checked each time that a file is read: that its numbers are in range, that a `hold`
 outlasts its valve's `close`, and that a split cue's pieces cover its hold and are long enough to
@@ -155,9 +157,12 @@ change level.
 
 These are only tested:
 
-- Reading the show file: beats, units and their rounding, a tilt's sine and cosine, the shapes of
-  waves, that each jet gets its cue's time and height, that cues are listed as they're written, and
-  that a meet can't be lowered.
+- Reading the show file: line endings, beats, units and their rounding, what a refusal says, a tilt's
+  sine and cosine, the shapes of waves, that each jet gets its cue's time and height, that cues are
+  listed as they're written, and that a meet can't be lowered.
+- That rounding never builds up. Beats, steps, holds and splits are compared with exact arithmetic,
+  at generated tempos and for up to a day.
+- Which clash is given as the reason, if there are several. It's compared with a slow model's.
 - Cutting a hold: how many pieces there are, that they're `split` apart, that the last doesn't run on
   past the hold, and which splits are refused.
 - That a cue with one stretch has the very same reason and picture as without `split`.
@@ -177,6 +182,7 @@ These are only tested:
 src/main.tests runs generated shows through the command, and checks the valve list, each reason and
 the picture with physics of its own. It also compares split cues with their pieces, each run as an
 ordinary cue, and shows with a flush and without it. test/long_show.py runs an hour of 6,000 crowded
-cues, which takes about 3 seconds, and audits the saved valve list against the report's verdicts.
-test/long_curtain.py does the same for a curtain of 10,000 pieces, and test/long_flush.py for a flush
-of 2,000 nozzles. Nothing here has been tried on a real fountain.
+cues, and audits the saved valve list against the report's verdicts. test/long_curtain.py does the
+same for a curtain of 10,000 pieces, and test/long_flush.py for a flush of 2,000 nozzles.
+test/quick_plans.py times long shows of wide, long, spread-out and split cues that give way. Each
+takes under 3 seconds, and fails at 20. Nothing here has been tried on a real fountain.

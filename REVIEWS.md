@@ -1,5 +1,7 @@
 # Reviews
 
+The three bugs below, and the gap about a lone CR, have since been fixed.
+
 ## 2027-01-07, at 91763d7
 
 I compared 8,554 generated shows (jets, waves, meets, splits and flushes, with tied priorities and

@@ -1,7 +1,7 @@
 // How much of something is in use at each millisecond. Adding to a period or searching one takes
 // about as long whatever its length, and however much has been added.
 
-// This is three days either side of the first beat, which covers the longest flush and hold.
+// This is about three days either side of the first beat, which covers the longest flush and hold.
 pub type Instant = Int where earliest <= it <= latest
 
 pub const earliest = -268_435_456
