@@ -143,8 +143,9 @@ fn Draft.add_cues(edit self, kind: CueKind, name: Str, line: Size, take fields: 
 
   parts = figure.parts(nozzles)
   prove every part in parts { is_listed(part.nozzle, @nozzles.values()) }
+  hold_nanos = hold.nanos(1, :up)
   for moment in moments {
-    jets = parts.map(part => jet(part, moment, hold.nanos(1, :up)))
+    jets = parts.map(part => jet(part, moment, hold_nanos))
     prove every each in jets { is_listed(each.nozzle, @nozzles.values()) }
     pieces = if split is some(length) { cut(jets, floor, moment, hold, length) } else { [] }
     @cues.push(Cue { name, line, priority, floor, color, jets, pieces })
