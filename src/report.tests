@@ -40,6 +40,45 @@ test "every count on the first line has commas" {
     == "4,004 cues: 1,001 in full, 1,001 lowered, 1,001 dropped, 1,001 in part"
 }
 
+test "a wave is lowered as a whole, for a clash that only its later jets have" {
+  show = """
+    tempo 96
+    pump flow=780l/h head=3m
+    nozzle a x=-1m bore=4mm open=60ms close=80ms
+    nozzle b x=0m bore=4mm open=60ms close=80ms
+    nozzle c x=1m bore=4mm open=60ms close=80ms
+    nozzle crown x=2m bore=6mm
+    jet first nozzles=crown beat=2 height=1.5m hold=4beats
+    wave second nozzles=a,b,c beat=2 step=1beat height=50cm..2m hold=0.5beats
+    """
+  expect report_on(show) == """
+    2 cues: 1 in full, 1 lowered, 0 dropped
+    lowered second (line 8, at 0.625 s) to 64%: any higher, it would overload the pump at 1.300 s, beside first
+    valves: 4 openings, from 0.072 s to 2.572 s
+    pump: busiest at 1.304 s, with 12.981 of 13.000 l/min
+
+    """
+}
+
+test "a dropped cue's reason names the nozzle that's busy, or that needs too much head" {
+  show = """
+    pump flow=8l/min head=2m
+    nozzle a x=0m bore=5mm open=50ms
+    nozzle b x=1m bore=5mm
+    jet star nozzles=a at=5s height=1m hold=3s priority=1
+    jet both nozzles=b,a at=6s height=1m floor=80%
+    jet all nozzles=a at=7s height=5m
+    """
+  expect report_on(show) == """
+    3 cues: 1 in full, 0 lowered, 2 dropped
+    dropped both (line 5, at 6.000 s): even at 80%, nozzle a would be busy with star at 5.546 s
+    dropped all (line 6, at 7.000 s): even at 50%, nozzle a would need more than the pump's head
+    valves: 1 opening, from 4.499 s to 7.549 s
+    pump: busiest at 4.499 s, with 5.218 of 8.000 l/min
+
+    """
+}
+
 test "a cue that's in nobody's way but its own is told so" {
   expect setback_of("jet x nozzles=b at=20s height=10m")
     == "lowered x (line 5, at 20.000 s) to 50%: any higher, nozzle b would need more than the pump's head"
@@ -47,6 +86,23 @@ test "a cue that's in nobody's way but its own is told so" {
     == "dropped x (line 5, at 20.000 s): even at 81%, it would overload the pump at 19.100 s, by itself"
   expect setback_of("wave x nozzles=b,b at=20s step=0.1s height=4.905m floor=100%")
     == "dropped x (line 5, at 20.000 s): nozzle b would be busy with another of its own jets at 19.100 s"
+}
+
+test "a meet or a wave that's in its own way is dropped, and no valve opens" {
+  show = """
+    pump flow=16l/min head=3m
+    nozzle west x=-2m bore=5mm tilt=25deg open=90ms close=120ms
+    nozzle east x=2m bore=5mm tilt=-25deg open=90ms close=120ms
+    meet kiss nozzles=west,east at=2s
+    wave stutter nozzles=west,west at=8s step=300ms height=1m
+    """
+  expect report_on(show) == """
+    2 cues: 0 in full, 0 lowered, 2 dropped
+    dropped kiss (line 4, at 2.000 s): it would overload the pump at 1.249 s, by itself
+    dropped stutter (line 5, at 8.000 s): even at 50%, nozzle west would be busy with another of its own jets at 7.891 s
+    valves: none opens
+
+    """
 }
 
 test "a pump that's short by less than a unit of rounding is still too weak" {
@@ -96,6 +152,24 @@ test "a jet that ends just as the next begins isn't in its way" {
     {cue} height=1m
     """)
     .contains(" 0 lowered, 0 dropped")
+}
+
+test "jets that follow one another on the beat fit a pump that can supply only one" {
+  show = """
+    tempo 90
+    pump flow=6l/min head=3m
+    nozzle a x=0m bore=5mm
+    nozzle b x=1m bore=5mm
+    wave relay nozzles=a,b,a,b beat=1 step=1beat hold=1beat height=1m
+    jet tail nozzles=a beat=5,6,7 hold=1beat height=1m
+    flush height=10cm hold=1beat
+    """
+  expect report_on(show) == """
+    4 cues: 4 in full, 0 lowered, 0 dropped
+    valves: 9 openings, from -2.117 s to 4.215 s
+    pump: busiest at -0.451 s, with 5.218 of 6.000 l/min
+
+    """
 }
 
 // Some nozzles take turns, and each jet runs until its nozzle's next one, which uses all the pump.
@@ -325,6 +399,40 @@ test "a flush that's too much for the pump is reported first, and isn't counted 
     lowered flush (line 5, at 0.000 s) to 50%: any higher, nozzle b would need more than the pump's head
     valves: 4 openings, from -4.010 s to 6.000 s
     pump: busiest at -4.010 s, with 17.298 of 17.337 l/min
+
+    """
+}
+
+test "a lowered flush still shuts a second before the first cue opens" {
+  show = """
+    pump flow=7l/min head=3m
+    nozzle a x=-1m bore=4mm open=60ms close=80ms
+    nozzle b x=1m bore=6mm open=100ms close=120ms
+    flush height=1m hold=2s
+    jet hello nozzles=a at=0s height=2m
+    """
+  expect report_on(show) == """
+    1 cue: 1 in full, 0 lowered, 0 dropped
+    lowered flush (line 4, at -3.410 s) to 41%: any higher, it would overload the pump at -3.759 s, by itself
+    valves: 3 openings, from -3.799 s to -0.139 s
+    pump: busiest at -3.759 s, with 6.951 of 7.000 l/min
+
+    """
+}
+
+test "the cues still play when the flush is dropped" {
+  show = """
+    pump flow=40l/min head=1m
+    nozzle a x=0m bore=4mm
+    nozzle skim x=1m bore=4mm tilt=80deg
+    flush height=4m hold=2s
+    jet hello nozzles=a at=1s height=1m
+    """
+  expect report_on(show) == """
+    1 cue: 1 in full, 0 lowered, 0 dropped
+    dropped flush (line 4, at -2.910 s): even at 1%, nozzle skim would need more than the pump's head
+    valves: 1 opening, from 0.549 s to 1.049 s
+    pump: busiest at 0.549 s, with 3.340 of 40.000 l/min
 
     """
 }

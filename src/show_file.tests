@@ -172,6 +172,26 @@ test "however a range is mistyped, it's never read as other heights" {
   }
 }
 
+test "a range of beats is called a range, even with no tempo" {
+  expect parse("""
+    pump flow=40l/min head=3m
+    nozzle a x=0m bore=4mm
+    jet pulse nozzles=a beat=1..16 height=1m
+    """) fails InvalidShow {
+    line: some(3),
+    message: "beat=1..16 is a range, and only a wave's height takes a range",
+  }
+}
+
+test "a wave that starts within 24 hours and ends after them is refused" {
+  expect parse("""
+    pump flow=40l/min head=3m
+    nozzle a x=0m bore=4mm
+    nozzle b x=1m bore=4mm
+    wave late nozzles=a,b at=86399.5s step=1s height=1m
+    """) fails InvalidShow { line: some(4), message: "the cue runs past 24 hours" }
+}
+
 test "a wave whose steps are too long to add up is refused" {
   expect refusal("wave w nozzles={"a,".repeat(110_000)}b at=0s step=86400s height=1m")
     == "the cue runs past 24 hours"
@@ -235,6 +255,32 @@ test refusal {
   "meet m nozzles=a beat=1"                     => "a meet needs exactly two nozzles"
   "meet m nozzles=a,b beat=1"                   => "a and b don't lean toward each other, so their arcs can't meet"
   "meet m nozzles=a,b beat=1 floor=50%"         => "floor=50% doesn't belong on this line"
+}
+
+test "a cue's mistakes are found in one order, wherever they're written" {
+  mends = [
+    ("nozzles=c", "nozzles=a,b", "no nozzle named c is listed above"),
+    ("at=-1s", "at=86400s", "at=-1s must be from 0s to 24 hours"),
+    ("hold=999999999999s", "hold=1ms", "hold=999999999999s is too large"),
+    ("0m...1m", "0m..1m", "height=0m...1m has too many dots: write a range as 1m..2m or 1m..0.2m"),
+    ("step=1", "step=86400s", "step=1 needs a unit: s or ms or beats"),
+    ("0m..1m", "2m..1m", "height=0m must be from 1cm to 100m"),
+    ("priority=top", "", "priority=top must be a whole number"),
+    ("color=mud", "", "color=mud must be one of white, blue, teal, green, gold, red, pink, violet"),
+    ("floor=0%", "", "floor=0% must be from 1% to 100%"),
+    ("split=1", "", "split=1 doesn't belong on this line"),
+    ("hold=1ms", "", "a hold of 1ms is too short, since a takes 120ms to close"),
+    ("at=86400s", "at=0s", "the cue runs past 24 hours"),
+  ]
+
+  var line = "wave w split=1 floor=0% color=mud priority=top step=1 height=0m...1m"
+    + " hold=999999999999s at=-1s nozzles=c"
+  for (wrong, right, message) in mends {
+    expect refusal(line) == message
+    line = line.replace(wrong, right)
+  }
+
+  expect refusal(line) == "accepted"
 }
 
 // This has every number that a show can have, on every kind of line.
