@@ -1,10 +1,7 @@
 // Reads the `key=value` words on a line of a show file, and the numbers and units in them.
+import ./mistake { Mistake, mistake }
 import ./show { Bore, Capacity, Color, Delay, Height, Level, Position, Priority, Tempo, Tilt }
-
-// What's wrong with a line, in words for its author.
-pub data Mistake { message: Text }
-
-pub fn mistake(message: Str) -> Mistake { Mistake { message } }
+import ./times { ExactTime, Nanos, nanos_per_day, nanos_per_ms }
 
 pub data Field { key: Text, value: Text }
 
@@ -99,43 +96,16 @@ pub fn Field.tempo(self) -> Tempo {
   Tempo.of(@measure([unit("", 1_000_000)])) else fail @wrong("must be from 1 to 1000")
 }
 
-// A time of up to a day in nanoseconds, so that a cue's moment and a step add up before rounding.
-// It's rounded up, so that a time on a half millisecond goes the same way whatever added up to it.
-pub type Nanos = Int where 0 <= it <= 86_400_000_000_000
-
-pub const nanos_per_ms = 1_000_000
-
-pub fn nearest_ms(nanos: Int) -> Int { (nanos + nanos_per_ms / 2) / nanos_per_ms }
-
 // Reads a time such as `250ms` or `1.5s`.
-pub fn Field.time(self) -> Nanos { @nanos(@number_and_unit(time_units())) }
+pub fn Field.time(self) -> Nanos {
+  (number, found) = @number_and_unit(time_units())
+  @exact_time(number, found).nanos()
+}
 
 // Reads a time, or a number of beats such as `2beats`.
-pub fn Field.duration(self, tempo: Tempo?) -> Nanos { @nanos(@written_duration(tempo)) }
-
-// A duration as it's written, which is `scaled / scale` nanoseconds. Even a nanosecond of rounding
-// would make eight beats too short for eight pieces of one, and would build up along a wave.
-pub type ExactTime { scaled: i128, scale: Int }
-
-pub fn ExactTime.new(nanos: Nanos) -> ExactTime { ExactTime { scaled: nanos, scale: 1 } }
-
-pub fn Field.exact_duration(self, tempo: Tempo?) -> ExactTime {
-  _ = @duration(tempo)  // This refuses one that's out of range.
+pub fn Field.duration(self, tempo: Tempo?) -> ExactTime {
   (number, found) = @written_duration(tempo)
-
-  // A number counts millionths, and each unit of time is worth a whole number of millions.
-  ExactTime { scaled: i128(number.units) * (found.worth / 1_000_000), scale: found.per }
-}
-
-// Returns how long this many of them take.
-pub fn ExactTime.nanos(self, count: Int, rounding: Round) -> Nanos {
-  total = (@scaled * count).div_round(@scale, rounding) else panic("the scale isn't 0")
-  Nanos.of(total) else fail mistake("the cue runs past 24 hours")
-}
-
-// Returns how many whole ones fit in the other.
-pub fn ExactTime.times_in(self, other: ExactTime) -> Int {
-  Int(other.scaled * @scale / (@scaled * other.scale))
+  @exact_time(number, found)
 }
 
 // Reads a beat's number, such as `4.5`, as its time. The music starts on beat 1.
@@ -172,9 +142,13 @@ fn Field.millimeters(self, rounding: Round) -> Int {
   @measure([unit("m", 1000), unit("cm", 10), unit("mm", 1)], rounding)
 }
 
-fn Field.nanos(self, written: (Number, Unit)) -> Nanos {
-  (number, found) = written
-  Nanos.of(@convert(number, found, :up)) else fail @wrong("must be from 0s to 24 hours")
+fn Field.exact_time(self, number: Number, from: Unit) -> ExactTime {
+  if not (0 <= @convert(number, from, :up) <= nanos_per_day) {
+    fail @wrong("must be from 0s to 24 hours")
+  }
+
+  // A number counts millionths, and each unit of time is worth a whole number of millions.
+  ExactTime(i128(number.units) * (from.worth / 1_000_000), scale: from.per)
 }
 
 fn Field.measure(self, units: [Unit], rounding: Round = :half_up) -> Int {

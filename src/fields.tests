@@ -21,7 +21,8 @@ test "a head or a height is rounded down, and a bore up" {
 }
 
 test "beats follow the tempo, and beat 1 is the start" {
-  expect field(each("1.5beats", "1.5beat", "750ms", "0.75s")).duration(120_000_000) == 750_000_000
+  expect field(each("1.5beats", "1.5beat", "750ms", "0.75s")).duration(120_000_000).nanos()
+    == 750_000_000
   expect field("1").beat(90_000_000) == 0
   expect field("3001").beat(90_000_000) == 2_000_000_000_000
 }

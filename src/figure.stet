@@ -1,14 +1,15 @@
 // The shapes that a cue can make, and what each asks of its nozzles.
-import ./fields { ExactTime, mistake }
+import ./mistake { mistake }
 import ./show { Height, Nozzle }
+import ./times { ExactTime, Nanos }
 
 pub type Figure =
   | jet(Height)                                         // The nozzles all peak together.
   | wave(step: ExactTime, first: Height, last: Height)  // They peak one after another.
   | meet                                                // Two arcs peak at the same point.
 
-// One nozzle's part in a figure. It peaks this many nanoseconds after the cue's moment.
-pub data Part { nozzle: Nozzle, after: Int, height: Height }
+// One nozzle's part in a figure. It peaks this long after the cue's moment.
+pub data Part { nozzle: Nozzle, after: Nanos, height: Height }
 
 pub fn Figure.parts(self, nozzles: [Nozzle]) -> List<Part> {
   claim if succeeds { result.map(part => part.nozzle) == nozzles }
@@ -31,7 +32,7 @@ pub fn Figure.parts(self, nozzles: [Nozzle]) -> List<Part> {
       if nozzles.size < 2 { fail mistake("a wave needs at least two nozzles") }
       List.filled_by(nozzles.size, i => Part {
         nozzle: nozzles[i],
-        after: step.nanos(i, :up),
+        after: step.nanos(i),
         height: first + (last - first) * i / (nozzles.size - 1),
       })
     }

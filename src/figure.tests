@@ -1,6 +1,6 @@
 import random
-import ./fields { Mistake }
 import ./launch { Shot, launch }
+import ./mistake { Mistake }
 import ./show { Jet, Position, aim_for }
 
 fn leaning(valve: Size, x: Position, degrees: Int) -> Nozzle {
@@ -11,7 +11,7 @@ test "a wave steps evenly in time and in height, up or down" {
   nozzles = [leaning(0, 0, 0), leaning(1, 500, 0), leaning(0, 0, 0)]
   expect Figure.wave(ExactTime(250), 1000, 2000)
       .parts(nozzles)
-      .map(part => (part.after, Int(part.height)))
+      .map(part => (Int(part.after), Int(part.height)))
     == [(0, 1000), (250, 1500), (500, 2000)]
   expect Figure.wave(ExactTime(0), 2000, 10).parts(nozzles).map(part => Int(part.height))
     == [2000, 1005, 10]

@@ -1,7 +1,8 @@
 // Cuts a cue's hold into the pieces that can each take a level of their own.
-import ./fields { ExactTime, Nanos, mistake, nanos_per_ms, nearest_ms }
 import ./launch { climb_ms }
-import ./show { Delay, Jet, Level, Span, Time }
+import ./mistake { mistake }
+import ./show { Delay, Jet, Level, Span }
+import ./times { ExactTime, Nanos, peak_time }
 
 const most_pieces = 10_000
 
@@ -14,7 +15,7 @@ pub fn cut(
   split: ExactTime,
 ) -> List<Span> {
   least = least_split(jets, floor)
-  if split.nanos(1, :down) < least * nanos_per_ms {
+  if split.is_shorter_than(least) {
     fail mistake("the split is too short to change level: it must be at least {least}ms")
   }
 
@@ -25,10 +26,7 @@ pub fn cut(
     )
   }
 
-  peaks = List.filled_by(count, i => {
-    Time.of(nearest_ms(moment + split.nanos(i, :up)))
-      else fail mistake("the cue runs past 24 hours")
-  })
+  peaks = List.filled_by(count, i => peak_time(moment, split.nanos(i)))
 
   // Rounding can take a millisecond from the last piece, which still has to outlast its closing.
   end = max(jets[0].peak_at + jets[0].hold, peaks[count - 1] + longest_close(jets) + 1)

@@ -1,11 +1,13 @@
 // Reads a show file. README.md describes the format.
 import unicode
-import ./fields { ExactTime, Field, Fields, Nanos, mistake, nanos_per_ms, nearest_ms }
+import ./fields { Field, Fields }
 import ./figure { Figure, Part }
+import ./mistake { mistake }
 import ./pieces { cut }
 import ./show {
   Cue, Flush, Jet, Nozzle, Pump, Show, Tempo, Time, aim_for, are_distinct, is_listed, is_wired,
 }
+import ./times { ExactTime, Nanos, nanos_per_ms, peak_time }
 
 const default_floor = 50
 const default_hold = 500 * nanos_per_ms
@@ -115,7 +117,7 @@ fn Draft.add_nozzle(edit self, name: Str, take fields: Fields) {
 fn Draft.set_flush(edit self, line: Size, take fields: Fields) {
   if @flush is not none { fail mistake("the show already has a flush") }
   height = fields.required("height").height()
-  hold = fields.required("hold").duration(@tempo) / nanos_per_ms  // It goes down, as a jet's does.
+  hold = fields.required("hold").duration(@tempo).as_hold()
   fields.finish()
 
   @flush = Flush { line, height, hold }
@@ -126,26 +128,22 @@ fn Draft.add_cues(edit self, kind: CueKind, name: Str, line: Size, take fields: 
   nozzles = fields.required("nozzles").items().map(item => @nozzle(item))
   prove every nozzle in nozzles { is_listed(nozzle, @nozzles.values()) }
   moments = @moments(edit fields)
-  hold = fields.optional("hold")?.exact_duration(@tempo) else ExactTime(default_hold)
+  hold = fields.optional("hold")?.duration(@tempo) else ExactTime(default_hold)
   figure = @figure(kind, edit fields)
   priority = fields.optional("priority")?.priority() else 0
   color = fields.optional("color")?.color() else :white
 
   // Lower arcs would peak apart, so a meet plays in full or not at all.
   floor = if figure is :meet { 100 } else { fields.optional("floor")?.level() else default_floor }
-  split = if figure is :wave(_, _, _) {
-    none
-  } else {
-    fields.optional("split")?.exact_duration(@tempo)
-  }
+  split = if figure is :wave(_, _, _) { none } else { fields.optional("split")?.duration(@tempo) }
 
   fields.finish()
 
   parts = figure.parts(nozzles)
   prove every part in parts { is_listed(part.nozzle, @nozzles.values()) }
-  hold_nanos = hold.nanos(1, :up)
+  hold_ms = hold.as_hold()
   for moment in moments {
-    jets = parts.map(part => jet(part, moment, hold_nanos))
+    jets = parts.map(part => jet(part, moment, hold_ms))
     prove every each in jets { is_listed(each.nozzle, @nozzles.values()) }
     pieces = if split is some(length) { cut(jets, floor, moment, hold, length) } else { [] }
     @cues.push(Cue { name, line, priority, floor, color, jets, pieces })
@@ -163,7 +161,7 @@ fn Draft.figure(self, kind: CueKind, edit fields: Fields) -> Figure {
 
       (first, last) = heights.value.cut_text("..")
       :wave(
-        fields.required("step").exact_duration(@tempo),
+        fields.required("step").duration(@tempo),
         Field { ..heights, value: first }.height(),
         Field { ..heights, value: last else first }.height(),
       )
@@ -186,17 +184,12 @@ fn Draft.moments(self, edit fields: Fields) -> List<Nanos> {
   }
 }
 
-fn jet(part: Part, moment: Nanos, hold_nanos: Nanos) -> Jet {
+fn jet(part: Part, moment: Nanos, hold: Time) -> Jet {
   claim if succeeds { result.nozzle == part.nozzle }
 
-  nozzle = part.nozzle
-  peak_at = Time.of(nearest_ms(moment + part.after)) else fail mistake("the cue runs past 24 hours")
-
-  // The gap between two peaks may be rounded down, so a hold has to be, or it could run into a jet
-  // that was written to follow it.
-  hold = hold_nanos / nanos_per_ms
-  check_hold(hold, nozzle)
-  Jet { nozzle, peak_at, height: part.height, hold }
+  peak_at = peak_time(moment, part.after)
+  check_hold(hold, part.nozzle)
+  Jet { nozzle: part.nozzle, peak_at, height: part.height, hold }
 }
 
 fn check_hold(hold: Time, nozzle: Nozzle) {
