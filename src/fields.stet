@@ -81,8 +81,7 @@ pub fn Field.level(self) -> Level {
 }
 
 pub fn Field.priority(self) -> Priority {
-  @refuse_range()
-  number = @value.to_int() else fail @wrong("must be a whole number")
+  number = @single_value().to_int() else fail @wrong("must be a whole number")
   Priority.of(number) else fail @wrong("must be from -1000000 to 1000000")
 }
 
@@ -98,48 +97,41 @@ pub fn Field.tempo(self) -> Tempo {
 
 // Reads a time such as `250ms` or `1.5s`.
 pub fn Field.time(self) -> Nanos {
-  (number, found) = @number_and_unit(time_units())
+  (number, found) = @number_and_unit(@single_value(), time_units)
   @exact_time(number, found).nanos()
 }
 
-// Reads a time, or a number of beats such as `2beats`.
+// Reads a time, or a number of beats such as `2beats`. Beats are offered even if there's no tempo.
 pub fn Field.duration(self, tempo: Tempo?) -> ExactTime {
-  (number, found) = @written_duration(tempo)
-  @exact_time(number, found)
+  (number, found) = @number_and_unit(@single_value(), duration_units)
+  @exact_time(number, if found == beats { @beats_at(tempo) } else { found })
 }
 
 // Reads a beat's number, such as `4.5`, as its time. The music starts on beat 1.
 pub fn Field.beat(self, tempo: Tempo?) -> Nanos {
-  @refuse_range()
-  beat = @beat_unit("", tempo)
-  (number, _) = @number_and_unit([beat])
+  // A range is refused before a missing tempo is, since a tempo line wouldn't mend it.
+  written = @single_value()
+  beat = @beats_at(tempo)
+  (number, _) = @number_and_unit(written, [unit("", 1)])
   if number < 1 { fail @wrong("is before beat 1") }
   Nanos.of(@convert(number - 1, beat, :up)) else fail @wrong("is over 24 hours into the show")
 }
 
 type Number = Decimal(6)
 
-// One of these is `worth / per` of the program's own units.
-data Unit { suffix: Text, worth: Int, per: Int }
+// One of these is `worth / per` of the program's own units. A message only offers its `suffix`.
+data Unit { suffix: Text, singular: Text? = none, worth: Int, per: Int = 1 }
 
 fn unit(suffix: Str, worth: Int, per: Int = 1) -> Unit { Unit { suffix, worth, per } }
 
-fn time_units() -> List<Unit> { [unit("s", 1_000_000_000), unit("ms", nanos_per_ms)] }
+// This is a minute, in millionths of a nanosecond, until `beats_at` divides it by the tempo.
+const beats = Unit { suffix: "beats", singular: "beat", worth: 60_000_000_000_000_000 }
 
-fn Field.written_duration(self, tempo: Tempo?) -> (Number, Unit) {
-  (number, suffix) = @number_and_suffix()
-  if suffix is "beat" | "beats" { return (number, @beat_unit(suffix, tempo)) }
-  found = time_units().first_where(known => known.suffix == suffix)
-    else fail @wrong("needs a unit: s or ms or beats")
-  (number, found)
-}
+const time_units: List<Unit> = [unit("s", 1000 * nanos_per_ms), unit("ms", nanos_per_ms)]
+const duration_units: List<Unit> = time_units + [beats]
 
-fn Field.beat_unit(self, suffix: Str, tempo: Tempo?) -> Unit {
-  unit(suffix, 60_000_000_000_000_000, per: tempo else fail @wrong("needs a tempo line above it"))
-}
-
-fn Field.millimeters(self, rounding: Round) -> Int {
-  @measure([unit("m", 1000), unit("cm", 10), unit("mm", 1)], rounding)
+fn Field.beats_at(self, tempo: Tempo?) -> Unit {
+  Unit { ..beats, per: tempo else fail @wrong("needs a tempo line above it") }
 }
 
 fn Field.exact_time(self, number: Number, from: Unit) -> ExactTime {
@@ -151,31 +143,33 @@ fn Field.exact_time(self, number: Number, from: Unit) -> ExactTime {
   ExactTime(i128(number.units) * (from.worth / 1_000_000), scale: from.per)
 }
 
+fn Field.millimeters(self, rounding: Round) -> Int {
+  @measure([unit("m", 1000), unit("cm", 10), unit("mm", 1)], rounding)
+}
+
 fn Field.measure(self, units: [Unit], rounding: Round = :half_up) -> Int {
-  (number, found) = @number_and_unit(units)
+  (number, found) = @number_and_unit(@single_value(), units)
   @convert(number, found, rounding)
+}
+
+// Refuses a range. A wave's height is cut into its two ends before they're read.
+fn Field.single_value(self) -> Str {
+  if @value.contains("..") {
+    fail @wrong("is a range, and only a wave's height takes a range")
+  }
+
+  @value
 }
 
 const number_characters = ascii_set("+-.0123456789")
 
-// A wave's height is cut into its two ends before they're read.
-fn Field.refuse_range(self) {
-  if @value.contains("..") {
-    fail @wrong("is a range, and only a wave's height takes a range")
-  }
-}
-
-fn Field.number_and_suffix(self) -> (Number, Str) {
-  @refuse_range()
-  end = @value.bytes.skip(0, number_characters)
-  number = Number.read(@value[..end])
+fn Field.number_and_unit(self, written: Str, units: [Unit]) -> (Number, Unit) {
+  end = written.bytes.skip(0, number_characters)
+  number = Number.read(written[..end])
     else fail @wrong("needs a number, with at most 12 digits before the point and 6 after")
-  (number, @value[end..])
-}
 
-fn Field.number_and_unit(self, units: [Unit]) -> (Number, Unit) {
-  (number, suffix) = @number_and_suffix()
-  found = units.first_where(known => known.suffix == suffix) else {
+  suffix = written[end..]
+  found = units.first_where(known => known.suffix == suffix or known.singular == suffix) else {
     suffixes = units.map(known => known.suffix).join(" or ")
     fail @wrong(if suffixes.is_empty() { "takes no unit" } else { "needs a unit: {suffixes}" })
   }
