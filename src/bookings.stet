@@ -1,7 +1,7 @@
 // The shots that are booked so far. A cue is tried at up to 100 levels, so these are indexed by
 // time, and no try has to look through them.
-import ./clash { demand, has_conflict }
 import ./launch { Shot }
+import ./safety { demand, has_conflict }
 import ./usage { Instant, Usage, earliest, latest }
 
 pub type Bookings {

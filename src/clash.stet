@@ -1,9 +1,8 @@
 // Decides whether more shots can play beside the ones that are already booked.
-part proofs/clash
-
 import ./bookings { Bookings }
 import ./launch { Shot, gravity }
 import ./load
+import ./safety { demand, has_conflict, is_safe, rises_at_an_opening, take_turns, within_flow }
 import ./show { Pump }
 import ./usage { Instant }
 
@@ -12,33 +11,6 @@ pub type Clash =
   | head(valve: Size)           // This jet needs more pressure than the pump has.
   | busy(valve: Size, at: Int)  // Two shots need this valve at once.
   | flow(at: Int)               // The open valves demand more than the pump supplies.
-
-pub spec fn demand(shots: [Shot], at: Int) -> Int {
-  shots.sum(shot => if shot.open_at <= at < shot.shut_at { shot.flow } else { 0 })
-}
-
-pub spec fn within_flow(pump: Pump, shots: [Shot]) -> Bool {
-  every at: Int { demand(shots, at) <= pump.flow }
-}
-
-pub spec fn within_head(pump: Pump, shots: [Shot]) -> Bool {
-  every shot in shots { shot.speed * shot.speed <= 2 * gravity * pump.head }
-}
-
-// Of any two shots from one valve, one has shut by the time that the other opens.
-pub spec fn take_turns(shots: [Shot]) -> Bool {
-  every i in 0..shots.size {
-    every j in 0..i {
-      if shots[i].valve == shots[j].valve {
-        shots[i].shut_at <= shots[j].open_at or shots[j].shut_at <= shots[i].open_at
-      }
-    }
-  }
-}
-
-pub spec fn is_safe(pump: Pump, shots: [Shot]) -> Bool {
-  within_flow(pump, shots) and within_head(pump, shots) and take_turns(shots)
-}
 
 // What the clash says would really happen, at that valve and time, and to one of the added shots.
 pub spec fn would_happen(clash: Clash, pump: Pump, booked: [Shot], added: [Shot]) -> Bool {
@@ -124,12 +96,6 @@ fn first_blocked(booked: Bookings, added: [Shot]) -> Size? {
   }
 
   none
-}
-
-pub spec fn has_conflict(others: [Shot], shot: Shot) -> Bool {
-  any other in others {
-    other.valve == shot.valve and other.overlaps(shot.open_at, shot.shut_at)
-  }
 }
 
 // Returns a time when one of the others has the shot's valve.

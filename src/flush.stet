@@ -1,8 +1,9 @@
 // Times the flush, which clears the air from every pipe before the cues begin.
 import ./bookings { Bookings }
-import ./clash { find_clash, is_safe }
+import ./clash { find_clash }
 import ./launch { Shot, climb_ms }
 import ./plan { Outcome, is_traceable }
+import ./safety { is_safe }
 import ./show { Cue, Flush, Jet, Level, Nozzle, Pump, Show }
 import ./stretch { Stretch, follows_verdict, shots_of }
 import ./verdict { Verdict, launch_all }

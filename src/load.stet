@@ -1,6 +1,6 @@
 // The pump's load over the course of a show.
-import ./clash { demand }
 import ./launch { Shot }
+import ./safety { demand }
 import ./usage { Instant }
 
 // The open valves demand `flow` from `at` until the next step.

@@ -2,10 +2,10 @@
 import cli
 import io
 import system
-import ./clash { is_safe }
 import ./picture
 import ./plan { bursts_of, is_traceable, played }
 import ./report { report }
+import ./safety { is_safe }
 import ./schedule { Schedule }
 import ./show { Show, is_listed, is_wired }
 import ./show_file

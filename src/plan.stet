@@ -1,8 +1,8 @@
 // Shares the pump and the valves among the cues. Each cue, from the most important down, takes the
 // highest level that fits beside those ahead of it, and is never changed afterward.
 import ./bookings { Bookings }
-import ./clash { is_safe }
 import ./launch { Shot, throws }
+import ./safety { is_safe }
 import ./show { Color, Cue, Jet, Pump }
 import ./split { is_split_fairly, piece_jets, stretches_for }
 import ./stretch { Stretch, follows_verdict, is_paired, shots_of }

@@ -1,8 +1,8 @@
 // All that the valves do: the plan for the cues, and the flush that goes before them.
-import ./clash { adding_earlier_is_safe, is_safe }
 import ./flush { flush_before, flushes, shuts_in_time }
 import ./launch { Shot }
 import ./plan { Outcome, is_traceable, plan, played }
+import ./safety { adding_earlier_is_safe, is_safe }
 import ./show { Show }
 import ./stretch { shots_of }
 

@@ -2,9 +2,9 @@
 part proofs/split
 
 import ./bookings { Bookings }
-import ./clash { are_alike, is_safe, joined_is_safe, one_after_another_is_safe, shorter_is_safe }
 import ./launch { Shot, climb_ms, launch }
 import ./pieces { least_split, longest_close, longest_open }
+import ./safety { are_alike, is_safe, joined_is_safe, one_after_another_is_safe, shorter_is_safe }
 import ./show { Cue, Jet, Level, Pump, Span }
 import ./stretch { Stretch, follows_verdict, is_paired, shots_of }
 import ./verdict { Verdict, has_true_reason, is_highest, judge, shots_at }

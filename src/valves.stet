@@ -1,7 +1,7 @@
 // Turns shots into the timed list of orders that a valve controller follows.
-import ./clash { take_turns }
 import ./launch { Shot, throws }
 import ./plan { Burst }
+import ./safety { take_turns }
 import ./show { thousandths }
 
 pub type Action = close | open

@@ -1,7 +1,8 @@
 // Finds the highest level at which some jets fit beside the shots that are already booked.
 import ./bookings { Bookings }
-import ./clash { Clash, can_play, find_clash, is_safe, would_happen }
+import ./clash { Clash, can_play, find_clash, would_happen }
 import ./launch { Shot, launch }
+import ./safety { is_safe }
 import ./show { Jet, Level, Pump }
 
 // A clash is what went wrong at the last level that was tried and refused.

@@ -1,8 +1,8 @@
 // When demand can rise, and how safety carries over when shots are shortened, joined, or played one
 // after another.
-part of clash
+part of safety
 
-proof fn rises_at_an_opening(shots: [Shot], at: Int) {
+pub proof fn rises_at_an_opening(shots: [Shot], at: Int) {
   require demand(shots, at - 1) < demand(shots, at)
   claim any shot in shots { shot.open_at == at }
 }
