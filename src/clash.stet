@@ -1,9 +1,11 @@
-// Decides whether more shots can play beside the ones that are already booked.
+// Picks the reason why some shots can't play, which the report gives. This looks through the booked
+// shots, so it's only done for the last level that trial.stet refused.
 import ./bookings { Bookings }
 import ./launch { Shot, gravity }
 import ./load
-import ./safety { demand, has_conflict, is_safe, rises_at_an_opening, take_turns, within_flow }
+import ./safety { demand, is_safe, rises_at_an_opening, take_turns, within_flow }
 import ./show { Pump }
+import ./trial { first_shot_on_busy_valve, first_shot_over_head, first_time_over_flow }
 import ./usage { Instant }
 
 // Why some shots can't play.
@@ -38,90 +40,50 @@ spec fn has_valve(shot: Shot, valve: Size, at: Int) -> Bool {
   shot.valve == valve and shot.open_at <= at < shot.shut_at
 }
 
-// This is quicker than finding the clash, since it never looks through the booked shots.
-pub fn can_play(pump: Pump, booked: Bookings, added: [Shot]) -> Bool {
-  proved require is_safe(pump, booked.shots)
-  claim result == is_safe(pump, booked.shots + added)
-
-  first_too_fast(pump, added) is none
-    and first_overload(pump, booked, added) is none
-    and first_blocked(booked, added) is none
-}
-
+// Several things can be wrong at once, so this order decides what the report says: the head, or
+// else a busy valve, or else the flow.
 pub fn find_clash(pump: Pump, booked: Bookings, added: [Shot]) -> Clash? {
   proved require is_safe(pump, booked.shots)
   claim (result is none) == is_safe(pump, booked.shots + added)
   claim if result is some(clash) { would_happen(clash, pump, booked.shots, added) }
 
-  if first_too_fast(pump, added) is some(shot) { return :head(shot.valve) }
-  if find_busy_valve(booked, added) is some(clash) { return clash }
-  :flow(try find_overload(pump, booked, added))
+  if first_shot_over_head(pump, added) is some(shot) { return :head(shot.valve) }
+  if blame_valve(booked, added) is some(clash) { return clash }
+  :flow(try blame_flow(pump, booked, added))
 }
 
-fn first_too_fast(pump: Pump, added: [Shot]) -> Shot? {
-  added.first_where(shot => shot.speed * shot.speed > 2 * gravity * pump.head)
-}
-
-fn find_busy_valve(booked: Bookings, added: [Shot]) -> Clash? {
+// The clash is that of the first added shot to find its valve busy, with the first shot to have
+// been booked, or else added, of those that are in its way.
+fn blame_valve(booked: Bookings, added: [Shot]) -> Clash? {
   proved require take_turns(booked.shots)
   claim (result is none) == take_turns(booked.shots + added)
   claim if result is some(clash) {
     clash is :busy(valve, at) and is_double_booked(booked.shots, added, valve, at)
   }
 
-  i = try first_blocked(booked, added)
+  i = try first_shot_on_busy_valve(booked, added)
   shot = added[i]
-  :busy(shot.valve, try (first_conflict(booked.shots, shot) else first_conflict(added[..i], shot)))
-}
-
-// Returns the position of the first added shot whose valve a booked or an earlier one has.
-fn first_blocked(booked: Bookings, added: [Shot]) -> Size? {
-  proved require take_turns(booked.shots)
-  claim (result is none) == take_turns(booked.shots + added)
-  claim if result is some(i) {
-    i < added.size and (has_conflict(booked.shots, added[i]) or has_conflict(added[..i], added[i]))
-  }
-
-  var last_shut = Map<Size, Int>()  // This saves looking back through a long wave for every shot.
-  for i, shot in added {
-    invariant take_turns(booked.shots + added[..i])
-    invariant every earlier in added[..i] {
-      last_shut.get(earlier.valve) is some(at) and earlier.shut_at <= at
-    }
-
-    if booked.blocks(shot) { return i }
-    free_at = last_shut.get(shot.valve) else shot.open_at
-    if shot.open_at < free_at and first_conflict(added[..i], shot) is not none { return i }
-    last_shut[shot.valve] = max(free_at, shot.shut_at)
-  }
-
-  none
-}
-
-// Returns a time when one of the others has the shot's valve.
-fn first_conflict(others: [Shot], shot: Shot) -> Int? {
-  other = try others.first_where(
-    other => other.valve == shot.valve and other.overlaps(shot.open_at, shot.shut_at)
-  )
-  max(other.open_at, shot.open_at)
+  rival = try (booked.shots.first_where(other => other.blocks(shot))
+    else added[..i].first_where(other => other.blocks(shot)))
+  :busy(shot.valve, max(rival.open_at, shot.open_at))
 }
 
 // Demand only rises when a valve opens, so an overload is blamed on an opening. It's that of the
 // first shot to have been booked, or else added, of those that open while the pump is overloaded.
-fn find_overload(pump: Pump, booked: Bookings, added: [Shot]) -> Int? {
+fn blame_flow(pump: Pump, booked: Bookings, added: [Shot]) -> Int? {
   proved require within_flow(pump, booked.shots)
   claim if result is some(at) { demand(booked.shots + added, at) > pump.flow }
   claim if result is none { within_flow(pump, booked.shots + added) }
 
-  from = try first_overload(pump, booked, added)
+  from = try first_time_over_flow(pump, booked, added)
   proof rises_at_an_opening(booked.shots + added, from)
-  overloaded_opening(pump, booked, added, from, booked.shots)
-    else overloaded_opening(pump, booked, added, from, added)
+  blame_opening(pump, booked, added, from, booked.shots)
+    else blame_opening(pump, booked, added, from, added)
 }
 
 // Returns when the first suspect in the list opens while the pump is overloaded, which it isn't
 // before `from`.
-fn overloaded_opening(
+fn blame_opening(
   pump: Pump,
   booked: Bookings,
   added: [Shot],
@@ -157,29 +119,6 @@ fn overloaded_opening(
     clear_from = at
     clear_to = booked.first_demand_over(at, steps[next].at, spare) else steps[next].at
     if clear_to == at { return at }
-  }
-
-  none
-}
-
-// Returns the earliest time when the pump would be overloaded.
-fn first_overload(pump: Pump, booked: Bookings, added: [Shot]) -> Instant? {
-  proved require within_flow(pump, booked.shots)
-  claim if result is some(first) { demand(booked.shots + added, first) > pump.flow }
-  claim every at: Int {
-    if result is none or at < (result else 0) { demand(booked.shots + added, at) <= pump.flow }
-  }
-
-  steps = load.steps(added)
-  for i in 1..steps.size {
-    invariant every at: Int {
-      if steps.size > 0 and at < steps[i - 1].at { demand(booked.shots + added, at) <= pump.flow }
-    }
-
-    step = steps[i - 1]
-    if booked.first_demand_over(step.at, steps[i].at, pump.flow - step.flow) is some(at) {
-      return at
-    }
   }
 
   none

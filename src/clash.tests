@@ -1,5 +1,6 @@
 import random
 import ./samples { flow_at }
+import ./trial { can_play }
 
 const pump = Pump { flow: 10, head: 4905 }  // It can throw water at 9,810 mm/s.
 

@@ -22,6 +22,11 @@ pub fn Shot.is_open(self, at: Int) -> Bool { @open_at <= at < @shut_at }
 
 pub fn Shot.overlaps(self, from: Int, to: Int) -> Bool { @open_at < to and from < @shut_at }
 
+// Whether this has the other's valve at any time that the other needs it.
+pub fn Shot.blocks(self, other: Shot) -> Bool {
+  @valve == other.valve and @overlaps(other.open_at, other.shut_at)
+}
+
 // Gravity stops the first drop within half a millisecond of the jet's beat.
 pub spec fn peaks_on_beat(shot: Shot, jet: Jet) -> Bool {
   climb = jet.peak_at - (shot.open_at + jet.nozzle.open_delay)

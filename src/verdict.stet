@@ -1,9 +1,10 @@
 // Finds the highest level at which some jets fit beside the shots that are already booked.
 import ./bookings { Bookings }
-import ./clash { Clash, can_play, find_clash, would_happen }
+import ./clash { Clash, find_clash, would_happen }
 import ./launch { Shot, launch }
 import ./safety { is_safe }
 import ./show { Jet, Level, Pump }
+import ./trial { can_play }
 
 // A clash is what went wrong at the last level that was tried and refused.
 pub type Verdict = full | lowered(Level, Clash) | dropped(Clash)
