@@ -1,22 +1,20 @@
 // Times the flush, which clears the air from every pipe before the cues begin.
 import ./bookings { Bookings }
-import ./clash { find_clash }
 import ./launch { Shot, climb_ms }
 import ./plan { Outcome, is_traceable }
 import ./safety { is_safe }
 import ./show { Cue, Flush, Jet, Level, Nozzle, Pump, Show }
 import ./stretch { Stretch, follows_verdict, shots_of }
-import ./verdict { Verdict, launch_all }
+import ./verdict { Verdict, launch_all, try_levels }
 
 const quiet_ms = 1000
 const floor = 1  // A weak flush is better than none.
 
-// The shot has shut a second before the music and before all the others open, and no sooner than
-// that takes.
-pub spec fn shuts_in_time(shot: Shot, others: [Shot]) -> Bool {
-  shot.shut_at <= -1000
-    and every other in others { shot.shut_at + 1000 <= other.open_at }
-    and (shot.shut_at == -1000 or any other in others { shot.shut_at + 1000 == other.open_at })
+// It's a second before the music and before all the others open, and no sooner than that takes.
+pub spec fn is_time_to_shut(at: Int, others: [Shot]) -> Bool {
+  at <= -1000
+    and every other in others { at + 1000 <= other.open_at }
+    and (at == -1000 or any other in others { at + 1000 == other.open_at })
 }
 
 // Each nozzle has one jet with the flush's height and hold, and they play as the verdict says.
@@ -38,7 +36,7 @@ pub fn flush_before(show: Show, booked: [Shot]) -> Outcome? {
   }
 
   claim if result is some(outcome) {
-    every shot in shots_of(outcome.stretches) { shuts_in_time(shot, booked) }
+    every shot in shots_of(outcome.stretches) { is_time_to_shut(shot.shut_at, booked) }
   }
 
   claim if result is some(outcome) { is_safe(show.pump, shots_of(outcome.stretches)) }
@@ -47,10 +45,9 @@ pub fn flush_before(show: Show, booked: [Shot]) -> Outcome? {
   claim if result is some(outcome)
       and outcome.stretches[..] is [only]
       and show.flush is some(asked) {
-    leaves = only.span.peak_at - climb_ms(asked.height, only.verdict.level() else 1)
     every level: Level {
       if level > (only.verdict.level() else 0)
-          and shots_for(show.nozzles, asked, leaves, level) returns shots {
+          and shots_for(show.nozzles, asked, leaving_time(asked, booked), level) returns shots {
         not is_safe(show.pump, shots)
       }
     }
@@ -59,12 +56,19 @@ pub fn flush_before(show: Show, booked: [Shot]) -> Outcome? {
   flush = try show.flush
   if show.nozzles.is_empty() { return none }
 
-  first_order = booked.min_by(shot => shot.open_at)?.open_at else 0
-  leaves_at = min(first_order, 0) - quiet_ms - flush.hold
+  leaves_at = leaving_time(flush, booked)
   verdict = judge_flush(show.pump, show.nozzles, flush, leaves_at)
   jets = jets_at(show.nozzles, flush, leaves_at, verdict.level() else floor)
   cue = Cue { name: "flush", line: flush.line, floor, color: :white, jets }
   Outcome { cue, stretches: [Stretch(cue.span(), verdict, cue.jets)] }
+}
+
+// Returns when all the nozzles' water leaves, at any level.
+fn leaving_time(flush: Flush, booked: [Shot]) -> Int {
+  claim is_time_to_shut(result + flush.hold, booked)
+
+  first_order = booked.min_by(shot => shot.open_at)?.open_at else 0
+  min(first_order, 0) - quiet_ms - flush.hold
 }
 
 // A lowered cue keeps its peak and leaves later. A lowered flush has to shut on time, so it leaves
@@ -87,14 +91,7 @@ fn judge_flush(pump: Pump, nozzles: [Nozzle], flush: Flush, leaves_at: Int) -> V
     }
   }
 
-  var clash =
-    find_clash(pump, Bookings(), shots_for(nozzles, flush, leaves_at, 100)) else return :full
-  for level in reverse floor..100 {
-    clash = find_clash(pump, Bookings(), shots_for(nozzles, flush, leaves_at, level))
-      else return :lowered(level, clash)
-  }
-
-  :dropped(clash)
+  try_levels(pump, Bookings(), floor, level => shots_for(nozzles, flush, leaves_at, level))
 }
 
 fn shots_for(nozzles: [Nozzle], flush: Flush, leaves_at: Int, level: Level) -> List<Shot> {

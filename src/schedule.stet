@@ -1,5 +1,5 @@
 // All that the valves do: the plan for the cues, and the flush that goes before them.
-import ./flush { flush_before, flushes, shuts_in_time }
+import ./flush { flush_before, flushes, is_time_to_shut }
 import ./launch { Shot }
 import ./plan { Outcome, is_traceable, plan, played }
 import ./safety { adding_earlier_is_safe, is_safe }
@@ -18,7 +18,9 @@ pub fn Schedule.new(show: Show) -> Schedule {
   claim if result.flush is some(outcome) {
     show.flush is some(asked)
       and flushes(outcome, asked, show.nozzles)
-      and every shot in shots_of(outcome.stretches) { shuts_in_time(shot, played(result.cues)) }
+      and every shot in shots_of(outcome.stretches) {
+        is_time_to_shut(shot.shut_at, played(result.cues))
+      }
   }
 
   cues = plan(show.pump, show.cues)

@@ -64,29 +64,40 @@ pub spec fn has_true_reason(
 
 pub spec fn shots_at(jets: [Jet], level: Level) -> [Shot] { jets.map(jet => launch(jet, level)) }
 
-// A lower jet leaves later, so it can meet a clash that a higher one misses. That's why this tries
-// every level, and doesn't bisect.
 pub fn judge(pump: Pump, booked: Bookings, jets: [Jet], floor: Level) -> Verdict {
   proved require is_safe(pump, booked.shots)
   claim is_highest(pump, booked.shots, jets, floor, result.level())
   claim has_true_reason(pump, booked.shots, jets, floor, result)
 
+  try_levels(pump, booked, floor, level => launch_all(jets, level))
+}
+
+// A lower jet leaves later, so it can meet a clash that a higher one misses. That's why this tries
+// every level, and doesn't bisect.
+pub fn try_levels(
+  pump: Pump,
+  booked: Bookings,
+  floor: Level,
+  shots_for: fn(Level) -> List<Shot>,
+) -> Verdict {
+  proved require is_safe(pump, booked.shots)
+
   for level in reverse floor..101 {
-    if can_play(pump, booked, launch_all(jets, level)) {
+    if can_play(pump, booked, shots_for(level)) {
       if level == 100 { return :full }
-      return :lowered(level, clash_at(pump, booked, jets, level + 1))
+      return :lowered(level, reason_to_refuse(pump, booked, shots_for(level + 1)))
     }
   }
 
-  :dropped(clash_at(pump, booked, jets, floor))
+  :dropped(reason_to_refuse(pump, booked, shots_for(floor)))
 }
 
-fn clash_at(pump: Pump, booked: Bookings, jets: [Jet], level: Level) -> Clash {
+fn reason_to_refuse(pump: Pump, booked: Bookings, added: [Shot]) -> Clash {
   proved require is_safe(pump, booked.shots)
-  proved require not is_safe(pump, booked.shots + shots_at(jets, level))
-  claim would_happen(result, pump, booked.shots, shots_at(jets, level))
+  proved require not is_safe(pump, booked.shots + added)
+  claim would_happen(result, pump, booked.shots, added)
 
-  find_clash(pump, booked, launch_all(jets, level)) else panic("this level was refused")
+  find_clash(pump, booked, added) else panic("these shots were refused")
 }
 
 pub fn launch_all(jets: [Jet], level: Level) -> List<Shot> {
