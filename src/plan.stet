@@ -90,12 +90,23 @@ fn fit(pump: Pump, booked: Bookings, cue: Cue) -> Outcome {
   claim is_fair(pump, booked.shots, result)
   claim is_traceable(result)
 
-  stretches = stretches_for(pump, booked, cue)
-  if stretches.size > 1 { return Outcome { cue, stretches } }
+  if cue.is_split() { fit_in_pieces(pump, booked, cue) } else { fit_whole(pump, booked, cue) }
+}
 
-  // A lone stretch has this level too, but its first piece's reason may not be the whole cue's.
-  whole = Stretch(cue.span(), judge(pump, booked, cue.jets, cue.floor), cue.jets)
-  Outcome { cue, stretches: [whole] }
+fn fit_whole(pump: Pump, booked: Bookings, cue: Cue) -> Outcome {
+  proved require is_safe(pump, booked.shots)
+
+  verdict = judge(pump, booked, cue.jets, cue.floor)
+  Outcome { cue, stretches: [Stretch(cue.span(), verdict, cue.jets)] }
+}
+
+fn fit_in_pieces(pump: Pump, booked: Bookings, cue: Cue) -> Outcome {
+  proved require is_safe(pump, booked.shots), cue.is_split()
+
+  stretches = stretches_for(pump, booked, cue)
+
+  // A lone stretch has the whole cue's level, but its first piece's reason may be another.
+  if stretches.size == 1 { fit_whole(pump, booked, cue) } else { Outcome { cue, stretches } }
 }
 
 // A shot that plays, with the cue and the jet that it came from.

@@ -79,6 +79,8 @@ pub data Cue {
   pieces: List<Span> = [],  // If it's split, each of these takes a level of its own.
 } where jets.size > 0 and (pieces.is_empty() or are_well_cut(jets, floor, pieces))
 
+pub fn Cue.is_split(self) -> Bool { not @pieces.is_empty() }
+
 pub fn Cue.first_peak(self) -> PeakTime { @jets[0].peak_at }
 
 pub fn Cue.span(self) -> Span { Span { peak_at: @first_peak(), hold: @jets[0].hold } }

@@ -90,16 +90,11 @@ spec fn runs_its_time(cue: Cue, stretch: Stretch, next: [Shot]) -> Bool {
 // Neighboring pieces with one level, and the verdict on the first of them.
 data Run { span: Span, verdict: Verdict }
 
-// Returns the stretches in order. A cue that isn't split has none.
+// Returns the stretches in order.
 pub fn stretches_for(pump: Pump, booked: Bookings, cue: Cue) -> List<Stretch> {
-  proved require is_safe(pump, booked.shots)
+  proved require is_safe(pump, booked.shots), cue.is_split()
   claim is_safe(pump, booked.shots + shots_of(result))
-  claim if cue.pieces.is_empty() {
-    result.is_empty()
-  } else {
-    is_split_fairly(pump, booked.shots, cue, result)
-  }
-
+  claim is_split_fairly(pump, booked.shots, cue, result)
   claim every stretch in result {
     is_paired(stretch) and every jet in stretch.jets {
       any asked in cue.jets { asked.nozzle == jet.nozzle }
@@ -124,22 +119,15 @@ pub fn stretches_for(pump: Pump, booked: Bookings, cue: Cue) -> List<Stretch> {
     stretches.push(Stretch(run.span, run.verdict, jets_over(cue, Span { ..run.span, hold })))
   }
 
-  proof if runs.size > 0 { played_fairly(pump, booked.shots, cue, runs, stretches) }
-  proof if runs.size > 0 {
-    played_safely(pump, booked.shots, cue, runs, stretches, runs.size)
-  }
-
+  proof played_fairly(pump, booked.shots, cue, runs, stretches)
+  proof played_safely(pump, booked.shots, cue, runs, stretches, runs.size)
   proof if runs.size == 1 { lone_run_is_the_whole(pump, booked.shots, cue, runs) }
   stretches
 }
 
 fn find_runs(pump: Pump, booked: Bookings, cue: Cue) -> List<Run> {
-  proved require is_safe(pump, booked.shots)
-  claim if cue.pieces.is_empty() {
-    result.is_empty()
-  } else {
-    are_runs(pump, booked.shots, cue, cue.pieces.size, result)
-  }
+  proved require is_safe(pump, booked.shots), cue.is_split()
+  claim are_runs(pump, booked.shots, cue, cue.pieces.size, result)
 
   var runs = List<Run>()
   for done, piece in cue.pieces {
