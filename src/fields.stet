@@ -40,6 +40,16 @@ pub fn Field.items(self) -> List<Field> {
   @value.split(',').map(item => Field { key: @key, value: item })
 }
 
+// Splits a range such as `1m..2m`. A single value is both its ends.
+pub fn Field.ends(self) -> (Field, Field) {
+  if @value.contains("...") or @value.count("..") > 1 {
+    fail @wrong("has too many dots: write a range as 1m..2m or 1m..0.2m")
+  }
+
+  (first, last) = @value.cut_text("..")
+  (Field { key: @key, value: first }, Field { key: @key, value: last else first })
+}
+
 // This rounds down, so that the pump is never credited with more head than it has. A jet's height
 // rounds the same way, so that one which equals the head still fits.
 pub fn Field.height(self) -> Height {
@@ -152,7 +162,7 @@ fn Field.measure(self, units: [Unit], rounding: Round = :half_up) -> Int {
   @convert(number, found, rounding)
 }
 
-// Refuses a range. A wave's height is cut into its two ends before they're read.
+// Refuses a range. A wave's height is split into its `ends` before they're read.
 fn Field.single_value(self) -> Str {
   if @value.contains("..") {
     fail @wrong("is a range, and only a wave's height takes a range")

@@ -1,16 +1,9 @@
 // Reads a show file. README.md describes the format.
 import unicode
+import ./cue_line { CueKind, CueLine, check_hold }
 import ./fields { Field, Fields }
-import ./figure { Figure, Part }
 import ./mistake { mistake }
-import ./pieces { cut }
-import ./show {
-  Cue, Flush, Jet, Nozzle, Pump, Show, Tempo, Time, aim_for, are_distinct, is_listed, is_wired,
-}
-import ./times { ExactTime, Nanos, nanos_per_ms, peak_time }
-
-const default_floor = 50
-const default_hold = 500 * nanos_per_ms
+import ./show { Cue, Flush, Nozzle, Pump, Show, Tempo, aim_for, are_distinct, is_listed, is_wired }
 
 // `line` is none if the trouble is with the file as a whole.
 pub data InvalidShow { line: Size?, message: Text }
@@ -43,8 +36,6 @@ pub fn parse(text: Str) -> Show {
 
 // LF, CR LF and a lone CR each end one line.
 fn with_lf_endings(text: Str) -> Text { text.replace("\r\n", "\n").replace("\r", "\n") }
-
-type CueKind = jet | wave | meet
 
 // All that the lines so far have said.
 type Draft {
@@ -123,79 +114,13 @@ fn Draft.set_flush(edit self, line: Size, take fields: Fields) {
   @flush = Flush { line, height, hold }
 }
 
-// A line that lists several moments makes a cue for each, and each one competes by itself.
 fn Draft.add_cues(edit self, kind: CueKind, name: Str, line: Size, take fields: Fields) {
   nozzles = fields.required("nozzles").items().map(item => @nozzle(item))
-  prove every nozzle in nozzles { is_listed(nozzle, @nozzles.values()) }
-  moments = @moments(edit fields)
-  hold = fields.optional("hold")?.duration(@tempo) else ExactTime(default_hold)
-  figure = @figure(kind, edit fields)
-  priority = fields.optional("priority")?.priority() else 0
-  color = fields.optional("color")?.color() else :white
-
-  // Lower arcs would peak apart, so a meet plays in full or not at all.
-  floor = if figure is :meet { 100 } else { fields.optional("floor")?.level() else default_floor }
-  split = if figure is :wave(_, _, _) { none } else { fields.optional("split")?.duration(@tempo) }
-
-  fields.finish()
-
-  parts = figure.parts(nozzles)
-  prove every part in parts { is_listed(part.nozzle, @nozzles.values()) }
-  hold_ms = hold.as_hold()
-  for moment in moments {
-    jets = parts.map(part => jet(part, moment, hold_ms))
-    prove every each in jets { is_listed(each.nozzle, @nozzles.values()) }
-    pieces = if split is some(length) { cut(jets, floor, moment, hold, length) } else { [] }
-    @cues.push(Cue { name, line, priority, floor, color, jets, pieces })
-  }
-}
-
-fn Draft.figure(self, kind: CueKind, edit fields: Fields) -> Figure {
-  match kind {
-    :jet => :jet(fields.required("height").height())
-    :wave => {
-      heights = fields.required("height")
-      if heights.value.contains("...") or heights.value.count("..") > 1 {
-        fail heights.wrong("has too many dots: write a range as 1m..2m or 1m..0.2m")
-      }
-
-      (first, last) = heights.value.cut_text("..")
-      :wave(
-        fields.required("step").duration(@tempo),
-        Field { ..heights, value: first }.height(),
-        Field { ..heights, value: last else first }.height(),
-      )
-    }
-    :meet => :meet
-  }
+  @cues.append(CueLine(kind, fields, @tempo).cues(name, line, nozzles))
 }
 
 fn Draft.nozzle(self, field: Field) -> Nozzle {
   claim if succeeds { is_listed(result, @nozzles.values()) }
 
   @nozzles.get(field.value) else fail mistake("no nozzle named {field.value} is listed above")
-}
-
-fn Draft.moments(self, edit fields: Fields) -> List<Nanos> {
-  match (fields.optional("beat"), fields.optional("at")) {
-    (some(beats), none) => beats.items().map(item => item.beat(@tempo))
-    (none, some(times)) => times.items().map(item => item.time())
-    else => fail mistake("give either beat= or at=")
-  }
-}
-
-fn jet(part: Part, moment: Nanos, hold: Time) -> Jet {
-  claim if succeeds { result.nozzle == part.nozzle }
-
-  peak_at = peak_time(moment, part.after)
-  check_hold(hold, part.nozzle)
-  Jet { nozzle: part.nozzle, peak_at, height: part.height, hold }
-}
-
-fn check_hold(hold: Time, nozzle: Nozzle) {
-  if hold <= nozzle.close_delay {
-    fail mistake(
-      "a hold of {hold}ms is too short, since {nozzle.name} takes {nozzle.close_delay}ms to close"
-    )
-  }
 }
