@@ -3,6 +3,7 @@ import random
 import server/scenarios { CommandResult, read_file, run_command, write_file }
 import ./gardens { Cue, Curtain, Flush, Garden, Opening, between, gravity, in_thousandths }
 import ./show { thousandths }
+import ./shows { curtain_and_crown, curtain_garden }
 import ./viewer { Point, Stream, distance }
 
 const duet = """
@@ -179,18 +180,7 @@ test "a show at the ends of every range is saved" with scenarios {
 
 test "each stretch is one opening and one closing, with a peak of its own" with scenarios {
   with_tool(() => {
-    write_file(
-      "dip",
-      """
-        tempo 60
-        pump flow=15l/min head=3m
-        nozzle a x=-1m bore=4mm open=60ms close=80ms
-        nozzle b x=1m bore=4mm open=100ms close=80ms
-        nozzle crown x=0m bore=6mm
-        jet curtain nozzles=a,b beat=1 height=2m hold=10beats split=1beat
-        jet big nozzles=crown beat=5 height=1m hold=1500ms priority=1
-        """,
-    )
+    write_file("dip", "tempo 60\n{curtain_garden()}{curtain_and_crown}")
     expect run_command("dip --out out").exit_code == 0
     expect saved_in("out").0.lines().filter(row => row.contains(",a,")).join("\n") == """
       -0.699,a,open,6.264,4.723,curtain,0.000

@@ -1,6 +1,7 @@
 import random
 import ./show { thousandths }
 import ./show_file
+import ./shows { refusal }
 
 const garden = """
   pump flow=40l/min head=3m
@@ -14,16 +15,6 @@ const garden = """
 fn pieces_of(lines: Str) -> List<List<(Int, Int)>> {
   show_file.parse(garden + lines).cues
     .map(cue => cue.pieces.map(piece => (Int(piece.peak_at), Int(piece.hold))))
-}
-
-// Returns the message for a line that's added to the garden, as its fifth.
-fn refusal(line: Str) -> Text {
-  _ = show_file.parse(garden + line) catch e {
-    expect e.line == 5
-    return e.message
-  }
-
-  "accepted"
 }
 
 test "a hold is cut into whole pieces, at least one, and the last takes what's left over" {
@@ -77,18 +68,18 @@ test "splits near the least are cut well, however their times round" (seed: u64)
 
 // Water climbs for 782 ms to 3 m, and for 553 ms to half of that.
 test refusal {
-  "jet j nozzles=a,b at=0s height=3m hold=3s split=420ms"                => "accepted"
-  "jet j nozzles=a,b at=0s height=3m hold=3s split=419.9ms"              => "the split is too short to change level: it must be at least 420ms"
-  "jet j nozzles=a,b at=0s height=3m hold=0.2s split=419ms"              => "the split is too short to change level: it must be at least 420ms"
-  "jet j nozzles=a at=0s height=3m floor=100% split=150ms"               => "the split is too short to change level: it must be at least 151ms"
-  "meet m nozzles=a,b at=0s split=190ms"                                 => "the split is too short to change level: it must be at least 191ms"
-  "jet j nozzles=quick at=0s height=1m floor=100% split=0s"              => "the split is too short to change level: it must be at least 1ms"
-  "jet j nozzles=a at=0s height=1m hold=10000.9s split=1s"               => "accepted"
-  "jet j nozzles=a at=0s height=1m hold=10001s split=1s"                 => "the cue has 10,001 pieces, and the most is 10,000"
-  "jet j nozzles=quick at=0s height=1m floor=100% hold=86400s split=1ms" => "the cue has 86,400,000 pieces, and the most is 10,000"
-  "jet j nozzles=a at=86399s height=1m hold=2.9s split=1s"               => "accepted"
-  "jet j nozzles=a at=0s,86399s height=1m hold=3s split=1s"              => "the cue runs past 24 hours"
-  "jet j nozzles=a at=0s height=1m split=-1s"                            => "split=-1s must be from 0s to 24 hours"
-  "jet j nozzles=a at=0s height=1m split=1beat"                          => "split=1beat needs a tempo line above it"
-  "wave w nozzles=a,b at=0s step=1s height=2m hold=6s split=1s"          => "split=1s doesn't belong on this line"
+  garden, "jet j nozzles=a,b at=0s height=3m hold=3s split=420ms"                => "accepted"
+  garden, "jet j nozzles=a,b at=0s height=3m hold=3s split=419.9ms"              => "the split is too short to change level: it must be at least 420ms"
+  garden, "jet j nozzles=a,b at=0s height=3m hold=0.2s split=419ms"              => "the split is too short to change level: it must be at least 420ms"
+  garden, "jet j nozzles=a at=0s height=3m floor=100% split=150ms"               => "the split is too short to change level: it must be at least 151ms"
+  garden, "meet m nozzles=a,b at=0s split=190ms"                                 => "the split is too short to change level: it must be at least 191ms"
+  garden, "jet j nozzles=quick at=0s height=1m floor=100% split=0s"              => "the split is too short to change level: it must be at least 1ms"
+  garden, "jet j nozzles=a at=0s height=1m hold=10000.9s split=1s"               => "accepted"
+  garden, "jet j nozzles=a at=0s height=1m hold=10001s split=1s"                 => "the cue has 10,001 pieces, and the most is 10,000"
+  garden, "jet j nozzles=quick at=0s height=1m floor=100% hold=86400s split=1ms" => "the cue has 86,400,000 pieces, and the most is 10,000"
+  garden, "jet j nozzles=a at=86399s height=1m hold=2.9s split=1s"               => "accepted"
+  garden, "jet j nozzles=a at=0s,86399s height=1m hold=3s split=1s"              => "the cue runs past 24 hours"
+  garden, "jet j nozzles=a at=0s height=1m split=-1s"                            => "split=-1s must be from 0s to 24 hours"
+  garden, "jet j nozzles=a at=0s height=1m split=1beat"                          => "split=1beat needs a tempo line above it"
+  garden, "wave w nozzles=a,b at=0s step=1s height=2m hold=6s split=1s"          => "split=1s doesn't belong on this line"
 }

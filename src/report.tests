@@ -1,6 +1,7 @@
 import random
 import ./plan { plan }
 import ./show_file
+import ./shows { curtain_and_crown, curtain_garden }
 
 // At 4.905 m, a nozzle takes 11.558 l/min, and leaves a second before its peak.
 const garden = """
@@ -207,16 +208,7 @@ test "a show that fits as it's written plays in full and on its beats, at any te
 }
 
 test "a split cue dips, and is counted as in part" {
-  show = """
-    tempo 60
-    pump flow=15l/min head=3m
-    nozzle a x=-1m bore=4mm open=60ms close=80ms
-    nozzle b x=1m bore=4mm open=100ms close=80ms
-    nozzle crown x=0m bore=6mm
-    jet curtain nozzles=a,b beat=1 height=2m hold=10beats split=1beat
-    jet big nozzles=crown beat=5 height=1m hold=1500ms priority=1
-    """
-  expect report_on(show) == """
+  expect report_on("tempo 60\n{curtain_garden()}{curtain_and_crown}") == """
     2 cues: 1 in full, 0 lowered, 0 dropped, 1 in part
     dipped curtain (line 6, from 4.000 s to 6.000 s) to 62%: any higher, it would overload the pump at 3.549 s, beside big
     valves: 7 openings, from -0.739 s to 9.361 s
@@ -358,17 +350,11 @@ test "a flush plays in a show with no cues" {
 }
 
 test "a flush leaves the lines on dropped and split cues as they were" {
-  text = """
-    tempo 90
-    pump flow=15l/min head=3m
-    nozzle a x=-1m bore=4mm open=60ms close=80ms
-    nozzle b x=1m bore=4mm open=100ms close=120ms
-    nozzle crown x=0m bore=6mm
-    jet huge nozzles=crown beat=1 height=8m
-    jet curtain nozzles=a,b beat=1 height=2m hold=10beats split=1beat
-    jet big nozzles=crown beat=5 height=1m hold=1500ms priority=1
-    flush height=20cm hold=4beats
-    """
+  text = "tempo 90\n"
+    + curtain_garden(b: "open=100ms close=120ms")
+    + "jet huge nozzles=crown beat=1 height=8m\n"
+    + curtain_and_crown
+    + "flush height=20cm hold=4beats"
   expect report_on(text) == """
     3 cues: 1 in full, 0 lowered, 1 dropped, 1 in part
     dropped huge (line 6, at 0.000 s): even at 50%, nozzle crown would need more than the pump's head

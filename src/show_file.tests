@@ -1,4 +1,5 @@
 import random
+import ./shows { mistake_in, refusal }
 
 const garden = """
   tempo 120
@@ -12,16 +13,6 @@ fn cues(lines: Str) -> List<Cue> { parse(garden + lines).cues }
 
 fn peaks(cue: Cue) -> List<(Text, Int, Int)> {
   cue.jets.map(jet => (jet.nozzle.name, Int(jet.peak_at), Int(jet.height)))
-}
-
-// Returns the message for a line that's added to the garden, as its fifth.
-fn refusal(line: Str) -> Text {
-  _ = parse(garden + line) catch e {
-    expect e.line == 5
-    return e.message
-  }
-
-  "accepted"
 }
 
 test "the pump and the nozzles are read, and a valve closes as fast as it opens by default" {
@@ -97,7 +88,7 @@ test "a jet cue throws all of its nozzles together" {
 test "a cue is lit in white unless it names a color" {
   line = "jet j nozzles=a beat=1 height=1m"
   expect cues("{line}\n{line} color=gold").map(cue => cue.color.name) == ["white", "gold"]
-  expect refusal("{line} color=mud")
+  expect refusal(garden, "{line} color=mud")
     == "color=mud must be one of white, blue, teal, green, gold, red, pink, violet"
 }
 
@@ -193,7 +184,7 @@ test "a wave that starts within 24 hours and ends after them is refused" {
 }
 
 test "a wave whose steps are too long to add up is refused" {
-  expect refusal("wave w nozzles={"a,".repeat(110_000)}b at=0s step=86400s height=1m")
+  expect refusal(garden, "wave w nozzles={"a,".repeat(110_000)}b at=0s step=86400s height=1m")
     == "the cue runs past 24 hours"
 }
 
@@ -219,9 +210,9 @@ test "a second flush is refused at its own line" {
 
 test "a flush that's too short for a nozzle below it is refused at its own line" {
   below = "nozzle c x=0m bore=4mm close=200ms\nnozzle d x=2m bore=4mm close=300ms"
-  expect refusal("flush height=30cm hold={each("300ms", "300.9ms")}\n{below}")
+  expect refusal(garden, "flush height=30cm hold={each("300ms", "300.9ms")}\n{below}")
     == "a hold of 300ms is too short, since d takes 300ms to close"
-  expect refusal("flush height=30cm hold=301ms\n{below}") == "accepted"
+  expect refusal(garden, "flush height=30cm hold=301ms\n{below}") == "accepted"
 }
 
 test "a show needs a pump" {
@@ -229,32 +220,32 @@ test "a show needs a pump" {
 }
 
 test refusal {
-  "tempo 90"                                    => "the tempo is already set"
-  "tempo"                                       => "expected one number of beats a minute, as in: tempo 96"
-  "pump flow=1l/min head=1m"                    => "the show already has a pump"
-  "nozzle"                                      => "expected a name after nozzle"
-  "nozzle x=0m bore=5mm"                        => "expected a name after nozzle"
-  "nozzle a x=0m bore=5mm"                      => "there's already a nozzle named a"
-  "nozzle c,d"                                  => "c,d isn't a name: use letters, digits, _ and -, and don't start with -"
-  "nozzle c x=0m bore=5mm tilt=90deg"           => "tilt=90deg must be from -80deg to 80deg"
-  "geyser g"                                    => "expected tempo, pump, nozzle, flush, jet, wave or meet, but found geyser"
-  "jet j nozzles=c beat=1 height=1m"            => "no nozzle named c is listed above"
-  "jet j nozzles=a,a beat=1 height=1m"          => "a nozzle can't throw two jets at once"
-  "jet j nozzles=a height=1m"                   => "give either beat= or at="
-  "jet j nozzles=a beat=1 at=1s height=1m"      => "give either beat= or at="
-  "jet j nozzles=a at=2beats height=1m"         => "at=2beats needs a unit: s or ms"
-  "jet j nozzles=a beat=1 height=1m hue=red"    => "hue=red doesn't belong on this line"
-  "jet j nozzles=a beat=1 height=1m hold=120ms" => "a hold of 120ms is too short, since a takes 120ms to close"
-  "wave w nozzles=a beat=1 step=1s height=1m"   => "a wave needs at least two nozzles"
-  "wave w nozzles=a,b beat=2 step=86400s height=1m" => "the cue runs past 24 hours"
-  "wave w nozzles=a,b at=1s step=1s height=1m...2m" => "height=1m...2m has too many dots: write a range as 1m..2m or 1m..0.2m"
-  "flush height=30cm"                           => "hold= is missing"
-  "flush hold=2s"                               => "height= is missing"
-  "flush height=30cm hold=120ms"                => "a hold of 120ms is too short, since a takes 120ms to close"
-  "flush height=30cm hold=2s color=red"         => "color=red doesn't belong on this line"
-  "meet m nozzles=a beat=1"                     => "a meet needs exactly two nozzles"
-  "meet m nozzles=a,b beat=1"                   => "a and b don't lean toward each other, so their arcs can't meet"
-  "meet m nozzles=a,b beat=1 floor=50%"         => "floor=50% doesn't belong on this line"
+  garden, "tempo 90"                                    => "the tempo is already set"
+  garden, "tempo"                                       => "expected one number of beats a minute, as in: tempo 96"
+  garden, "pump flow=1l/min head=1m"                    => "the show already has a pump"
+  garden, "nozzle"                                      => "expected a name after nozzle"
+  garden, "nozzle x=0m bore=5mm"                        => "expected a name after nozzle"
+  garden, "nozzle a x=0m bore=5mm"                      => "there's already a nozzle named a"
+  garden, "nozzle c,d"                                  => "c,d isn't a name: use letters, digits, _ and -, and don't start with -"
+  garden, "nozzle c x=0m bore=5mm tilt=90deg"           => "tilt=90deg must be from -80deg to 80deg"
+  garden, "geyser g"                                    => "expected tempo, pump, nozzle, flush, jet, wave or meet, but found geyser"
+  garden, "jet j nozzles=c beat=1 height=1m"            => "no nozzle named c is listed above"
+  garden, "jet j nozzles=a,a beat=1 height=1m"          => "a nozzle can't throw two jets at once"
+  garden, "jet j nozzles=a height=1m"                   => "give either beat= or at="
+  garden, "jet j nozzles=a beat=1 at=1s height=1m"      => "give either beat= or at="
+  garden, "jet j nozzles=a at=2beats height=1m"         => "at=2beats needs a unit: s or ms"
+  garden, "jet j nozzles=a beat=1 height=1m hue=red"    => "hue=red doesn't belong on this line"
+  garden, "jet j nozzles=a beat=1 height=1m hold=120ms" => "a hold of 120ms is too short, since a takes 120ms to close"
+  garden, "wave w nozzles=a beat=1 step=1s height=1m"   => "a wave needs at least two nozzles"
+  garden, "wave w nozzles=a,b beat=2 step=86400s height=1m" => "the cue runs past 24 hours"
+  garden, "wave w nozzles=a,b at=1s step=1s height=1m...2m" => "height=1m...2m has too many dots: write a range as 1m..2m or 1m..0.2m"
+  garden, "flush height=30cm"                           => "hold= is missing"
+  garden, "flush hold=2s"                               => "height= is missing"
+  garden, "flush height=30cm hold=120ms"                => "a hold of 120ms is too short, since a takes 120ms to close"
+  garden, "flush height=30cm hold=2s color=red"         => "color=red doesn't belong on this line"
+  garden, "meet m nozzles=a beat=1"                     => "a meet needs exactly two nozzles"
+  garden, "meet m nozzles=a,b beat=1"                   => "a and b don't lean toward each other, so their arcs can't meet"
+  garden, "meet m nozzles=a,b beat=1 floor=50%"         => "floor=50% doesn't belong on this line"
 }
 
 test "a cue's mistakes are found in one order, wherever they're written" {
@@ -276,11 +267,11 @@ test "a cue's mistakes are found in one order, wherever they're written" {
   var line = "wave w split=1 floor=0% color=mud priority=top step=1 height=0m...1m"
     + " hold=999999999999s at=-1s nozzles=c"
   for (wrong, right, message) in mends {
-    expect refusal(line) == message
+    expect refusal(garden, line) == message
     line = line.replace(wrong, right)
   }
 
-  expect refusal(line) == "accepted"
+  expect refusal(garden, line) == "accepted"
 }
 
 // This has every number that a show can have, on every kind of line.
@@ -319,14 +310,7 @@ fn slots() -> List<Slot> {
 }
 
 // Returns the message for the show with this value in the slot, or none if it's accepted.
-fn Slot.refusal(self, value: Str) -> Text? {
-  _ = parse("{@before}{value}{@after}") catch e {
-    expect e.line == @line
-    return e.message
-  }
-
-  none
-}
+fn Slot.refusal(self, value: Str) -> Text? { mistake_in("{@before}{value}{@after}", @line) }
 
 test "a number with a wrong unit or none is offered beats just where they'd be accepted" {
   expect slots().size == 29

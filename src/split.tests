@@ -1,20 +1,12 @@
 import ./plan { Outcome, plan }
 import ./show_file
-
-// The pump can supply the curtain or the crown in full, but not both.
-const garden = """
-  pump flow=15l/min head=3m
-  nozzle a x=-1m bore=4mm open=60ms close=80ms
-  nozzle b x=1m bore=4mm open=100ms close=80ms
-  nozzle crown x=0m bore=6mm
-
-  """
+import ./shows { curtain_garden }
 
 const curtain = "jet curtain nozzles=a,b at=0s height=2m hold=10s"
 const big = "jet big nozzles=crown at=4s height=1m hold=1500ms priority=1"
 
 fn outcome_of(name: Str, lines: Str) -> Outcome {
-  show = show_file.parse(garden + lines)
+  show = show_file.parse(curtain_garden() + lines)
   plan(show.pump, show.cues).first_where(outcome => outcome.cue.name == name) else panic("no cue")
 }
 

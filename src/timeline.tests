@@ -1,6 +1,7 @@
 import ./gardens { between }
 import ./plan { bursts_of }
 import ./show_file
+import ./shows { curtain_garden }
 
 fn until(end: Int) -> Stage {
   Stage { middle_mm: 0.0, pixels_per_mm: 1.0, start: -500, end }
@@ -18,62 +19,61 @@ test "the ticks stay on the beat at a precise tempo" {
     == (3_686_400, "beat 8193")
 }
 
+// A show's strip, and the stage and the pump's load that are drawn in it.
+data Strip { svg: Text, stage: Stage, outline: Text }
+
+fn strip_of(text: Str) -> Strip {
+  show = show_file.parse(text)
+  schedule = Schedule(show)
+  stage = Stage(show, schedule.cues, bursts_of(schedule.outcomes()))
+  outline = load_outline(stage, show, schedule)
+  Strip { svg: draw(stage, show, schedule).text(), stage, outline }
+}
+
 test "a cue that's dropped after the last water is still on the timeline" {
-  show = show_file.parse("""
+  strip = strip_of("""
     pump flow=11.558l/min head=5m
     nozzle a x=0m bore=5mm
     jet fits nozzles=a at=1s height=4.905m
     jet huge nozzles=a at=60s height=99m
     """)
-  schedule = Schedule(show)
-  stage = Stage(show, schedule.cues, bursts_of(schedule.outcomes()))
-  expect stage.end > 60_000
-  expect draw(stage, show, schedule).text().contains("<title>huge, line 4: dropped</title>")
-  expect load_outline(stage, show, schedule) == "M110 750H118.6V700.0H127.2V750.0Z"
+  expect strip.stage.end > 60_000
+  expect strip.svg.contains("<title>huge, line 4: dropped</title>")
+  expect strip.outline == "M110 750H118.6V700.0H127.2V750.0Z"
 }
 
 // The strip runs from -4.5 s to 16.7 s, so a second is 50 pixels.
 test "the flush is in the pump's load, and has no dot or bar" {
-  show = show_file.parse("""
+  strip = strip_of("""
     pump flow=11.558l/min head=5m
     nozzle a x=0m bore=5mm
     flush height=4.905m hold=3s
     jet late nozzles=a at=13.7s height=4.905m hold=1s
     """)
-  schedule = Schedule(show)
-  stage = Stage(show, schedule.cues, bursts_of(schedule.outcomes()))
-  strip = draw(stage, show, schedule).text()
-  expect strip.contains("M110 750H135.0V700.0H285.0V750.0H970.0V700.0H1020.0V750.0Z")
-  expect strip.count("<title>") == 1 and not strip.contains("flush")
+  expect strip.svg.contains("M110 750H135.0V700.0H285.0V750.0H970.0V700.0H1020.0V750.0Z")
+  expect strip.svg.count("<title>") == 1 and not strip.svg.contains("flush")
 }
 
 test "a long flush doesn't squeeze the ticks' labels together" {
-  show = show_file.parse("""
+  strip = strip_of("""
     pump flow=20l/min head=5m
     nozzle a x=0m bore=5mm
     flush height=1m hold={each("2s", "60s")}
     jet late nozzles=a at=17s height=1m
     """)
-  schedule = Schedule(show)
-  strip = draw(Stage(show, schedule.cues, bursts_of(schedule.outcomes())), show, schedule).text()
-  labels = strip.lines().filter(line => line.ends_with(" s</text>"))
+  labels = strip.svg.lines().filter(line => line.ends_with(" s</text>"))
   places = labels.map(label => between(label, "x=\"", "\"").to_float() else panic("a number"))
   expect 53.0 <= places[1] - places[0] <= 106.0
 }
 
 // The curtain has to dip for the crown, and to pause for the solo in its last piece.
 fn strip_with(split: Str) -> Text {
-  show = show_file.parse("""
-    pump flow=15l/min head=3m
-    nozzle a x=-1m bore=4mm open=61ms
-    nozzle b x=1m bore=4mm
-    nozzle crown x=0m bore=6mm
+  cues = """
     jet curtain nozzles=a,b at=0s height=2m hold=19s {split}
     jet big nozzles=crown at=6s height=1m priority=1
     jet solo nozzles=a at=11s height=1m priority=1
-    """)
-  schedule = Schedule(show)
-  draw(Stage(show, schedule.cues, bursts_of(schedule.outcomes())), show, schedule).text()
+    """
+  strip_of(curtain_garden(a: "open=61ms", b: "") + cues).svg
 }
 
 // The strip runs from -1.2 s to 20 s, so a second is 50 pixels, and the music starts at 170.
