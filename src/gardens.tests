@@ -111,6 +111,20 @@ pub fn Flush.line(self) -> Text { "flush height={@height}mm hold={@hold}ms\n" }
 
 pub fn Garden.with_line(self, line: Str) -> Garden { Garden { ..self, text: @text + line } }
 
+pub fn with_curtains(seed: u64, names: [Str]) -> Garden {
+  var garden = Garden(seed), pick = random.new(seed +% 1)
+  for name in names {
+    curtain = garden.new_curtain(name, edit pick)
+    garden.text.add(curtain.line())
+  }
+
+  garden
+}
+
+pub fn with_flush(seed: u64) -> Garden {
+  with_curtains(seed, ["veil"]).with_line(Flush(seed).line())
+}
+
 pub fn Nozzle.flow(self, speed: F64) -> F64 { pi / 4.0 * @bore * @bore * speed * 0.06 }
 
 // The speed that leaves the nozzle, if the jet is to reach this percent of its height.
