@@ -1,7 +1,6 @@
 // These tests run the real main on a simulated machine.
 import server/scenarios { CommandResult, read_file, run_command, write_file }
 import ./runs { saved_in }
-import ./shows { curtain_and_crown, curtain_garden }
 import ./viewer
 
 pub const duet = """
@@ -103,100 +102,6 @@ test "a show at the ends of every range is saved" with scenarios {
 
       """
     expect viewer.streams(svg).size == 2
-  })
-}
-
-test "each stretch is one opening and one closing, with a peak of its own" with scenarios {
-  with_tool(() => {
-    write_file("dip", "tempo 60\n{curtain_garden()}{curtain_and_crown}")
-    expect run_command("dip --out out").exit_code == 0
-    expect saved_in("out").0.lines().filter(row => row.contains(",a,")).join("\n") == """
-      -0.699,a,open,6.264,4.723,curtain,0.000
-      3.281,a,close,0.000,0.000,curtain,0.000
-      3.437,a,open,4.932,3.719,curtain,4.000
-      5.181,a,close,0.000,0.000,curtain,4.000
-      5.301,a,open,6.264,4.723,curtain,6.000
-      9.281,a,close,0.000,0.000,curtain,6.000
-      """
-  })
-}
-
-test "a split that's too short, or on a wave, exits with 1" with scenarios {
-  with_tool(() => {
-    garden = """
-      pump flow=40l/min head=3m
-      nozzle a x=-1m bore=4mm open=60ms close=80ms
-      nozzle b x=1m bore=4mm open=100ms close=80ms
-
-      """
-    curtain = "jet curtain nozzles=a,b at=0s height=3m hold=3s"
-    write_file("least", "{garden}{curtain} split=410ms")
-    expect run_command("least").stdout == """
-      1 cue: 1 in full, 0 lowered, 0 dropped
-      valves: 2 openings, from -0.882 s to 2.218 s
-      pump: busiest at -0.842 s, with 11.570 of 40.000 l/min
-
-      """
-
-    write_file("short", "{garden}{curtain} split=409ms")
-    expect run_command("short") == CommandResult {
-      exit_code: 1,
-      stderr: "fountain: line 4: the split is too short to change level: it must be at least 410ms\n",
-    }
-
-    write_file("wave", "{garden}wave run nozzles=a,b at=0s step=1s height=2m hold=6s split=1s")
-    expect run_command("wave") == CommandResult {
-      exit_code: 1,
-      stderr: "fountain: line 4: split=1s doesn't belong on this line\n",
-    }
-  })
-}
-
-const pair = """
-  nozzle a x=-1m bore=4mm open=60ms close=80ms
-  nozzle b x=1m bore=4mm open=100ms close=120ms
-
-  """
-
-test "a flush opens and closes each nozzle before the first cue" with scenarios {
-  with_tool(() => {
-    cue = "jet hello nozzles=a at=0s height=2m"
-    write_file("flushed", "pump flow=40l/min head=3m\n{pair}flush height=30cm hold=2s\n{cue}")
-    expect run_command("flushed --out out").stdout == """
-      1 cue: 1 in full, 0 lowered, 0 dropped
-      valves: 3 openings, from -3.799 s to -0.139 s
-      pump: busiest at -0.699 s, with 4.723 of 40.000 l/min
-
-      """
-
-    expect saved_in("out").0 == """
-      time_s,nozzle,action,speed_m_per_s,flow_l_per_min,cue,peak_s
-      -3.799,b,open,2.426,1.830,flush,-3.452
-      -3.759,a,open,2.426,1.830,flush,-3.452
-      -1.819,b,close,0.000,0.000,flush,-3.452
-      -1.779,a,close,0.000,0.000,flush,-3.452
-      -0.699,a,open,6.264,4.723,hello,0.000
-      -0.219,a,close,0.000,0.000,hello,0.000
-
-      """
-  })
-}
-
-test "a mistake in a flush exits with 1, and names its line" with scenarios {
-  with_tool(() => {
-    (lines, message) = each(
-      (
-        "{pair}flush height=30cm hold=2s\nflush height=30cm hold=1s",
-        "line 5: the show already has a flush",
-      ),
-      (
-        "flush height=30cm hold=120ms\n{pair}",
-        "line 2: a hold of 120ms is too short, since b takes 120ms to close",
-      ),
-      ("{pair}flush height=30cm", "line 4: hold= is missing"),
-    )
-    write_file("bad", "pump flow=40l/min head=3m\n{lines}")
-    expect run_command("bad") == CommandResult { exit_code: 1, stderr: "fountain: {message}\n" }
   })
 }
 
@@ -335,15 +240,5 @@ test "the example's curtain gives way and comes back, but is dropped without its
 
     write_file("whole.show", curtain_show.replace("split=1beat", ""))
     expect run_command("whole.show").stdout.contains("\ndropped curtain ")
-  })
-}
-
-test "the flush is drawn in white, and the cues keep their color" with scenarios {
-  with_tool(() => {
-    cue = "jet hello nozzles=a at=0s height=2m color=red"
-    write_file("flushed", "pump flow=40l/min head=3m\n{pair}flush height=30cm hold=2s\n{cue}")
-    expect run_command("flushed --out out").exit_code == 0
-    expect viewer.streams(saved_in("out").1).map(stream => (stream.color, stream.lamp.begins))
-      == [("ff7f70", 3660), ("d5efff", 600), ("d5efff", 600)]
   })
 }

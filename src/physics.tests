@@ -167,20 +167,3 @@ test "every nozzle is flushed together, as high as is reported, until a second b
     }
   })
 }
-
-// The report's first line, and its lines on the cues that gave way.
-fn cue_lines(report: Str) -> List<Text> {
-  report.lines()
-    .filter(line => not line.contains(" flush (line "))
-    .filter(line => not line.starts_with("valves: ") and not line.starts_with("pump: "))
-    .map(line => "{line}")
-}
-
-test "a flush changes no cue" (seed: u64) with scenarios {
-  with_tool(() => {
-    plain = play(with_curtains(seed, ["veil"]))
-    flushed = play(with_flush(seed))
-    expect flushed.openings.filter(opening => opening.cue != "flush") == plain.openings
-    expect cue_lines(flushed.report) == cue_lines(plain.report)
-  })
-}

@@ -1,4 +1,6 @@
 import random
+import server/scenarios { CommandResult, run_command, write_file }
+import ./main { with_tool }
 import ./show { thousandths }
 import ./show_file
 import ./shows { refusal }
@@ -82,4 +84,35 @@ test refusal {
   garden, "jet j nozzles=a at=0s height=1m split=-1s"                            => "split=-1s must be from 0s to 24 hours"
   garden, "jet j nozzles=a at=0s height=1m split=1beat"                          => "split=1beat needs a tempo line above it"
   garden, "wave w nozzles=a,b at=0s step=1s height=2m hold=6s split=1s"          => "split=1s doesn't belong on this line"
+}
+
+test "a split that's too short, or on a wave, exits with 1" with scenarios {
+  with_tool(() => {
+    upright = """
+      pump flow=40l/min head=3m
+      nozzle a x=-1m bore=4mm open=60ms close=80ms
+      nozzle b x=1m bore=4mm open=100ms close=80ms
+
+      """
+    curtain = "jet curtain nozzles=a,b at=0s height=3m hold=3s"
+    write_file("least", "{upright}{curtain} split=410ms")
+    expect run_command("least").stdout == """
+      1 cue: 1 in full, 0 lowered, 0 dropped
+      valves: 2 openings, from -0.882 s to 2.218 s
+      pump: busiest at -0.842 s, with 11.570 of 40.000 l/min
+
+      """
+
+    write_file("short", "{upright}{curtain} split=409ms")
+    expect run_command("short") == CommandResult {
+      exit_code: 1,
+      stderr: "fountain: line 4: the split is too short to change level: it must be at least 410ms\n",
+    }
+
+    write_file("wave", "{upright}wave run nozzles=a,b at=0s step=1s height=2m hold=6s split=1s")
+    expect run_command("wave") == CommandResult {
+      exit_code: 1,
+      stderr: "fountain: line 4: split=1s doesn't belong on this line\n",
+    }
+  })
 }

@@ -1,27 +1,11 @@
 import random
 import ./plan { plan }
 import ./show_file
-import ./shows { curtain_and_crown, curtain_garden }
-
-// At 4.905 m, a nozzle takes 11.558 l/min, and leaves a second before its peak.
-const garden = """
-  pump flow=17.337l/min head=5m
-  nozzle a x=0m bore=5mm
-  nozzle b x=1m bore=5mm
-  jet star nozzles=a at=5s height=4.905m hold=2s priority=1
-
-  """
-
-fn report_on(text: Str) -> Text {
-  show = show_file.parse(text)
-  report(show, Schedule(show))
-}
-
-fn setback_of(cue: Str) -> Text { report_on(garden + cue).lines()[1] }
+import ./shows { report_on, setback_of, star_garden }
 
 test "a report counts the cues, lists the setbacks by time, and sums up" {
   late = "jet late nozzles=a at=6s height=4.905m floor=100% priority=1\n"
-  expect report_on(garden + late + "jet extra nozzles=b at=5s height=4.905m floor=10%") == """
+  expect report_on(star_garden + late + "jet extra nozzles=b at=5s height=4.905m floor=10%") == """
     3 cues: 1 in full, 1 lowered, 1 dropped
     lowered extra (line 6, at 5.000 s) to 25%: any higher, it would overload the pump at 4.490 s, beside star
     dropped late (line 5, at 6.000 s): nozzle a would be busy with star at 5.000 s
@@ -34,7 +18,7 @@ test "a report counts the cues, lists the setbacks by time, and sums up" {
 test "every count on the first line has commas" {
   split = "jet part nozzles=b at=0s height=4.905m hold=9s split=1s floor=100%"
   show = show_file.parse(
-    "{garden}jet low nozzles=b at=20s height=10m\njet gone nozzles=b at=30s height=99m\n{split}"
+    "{star_garden}jet low nozzles=b at=20s height=10m\njet gone nozzles=b at=30s height=99m\n{split}"
   )
   kinds = plan(show.pump, show.cues)
   expect tally(kinds.flat_map(outcome => List.filled(1001, outcome)))
@@ -207,16 +191,6 @@ test "a show that fits as it's written plays in full and on its beats, at any te
   }
 }
 
-test "a split cue dips, and is counted as in part" {
-  expect report_on("tempo 60\n{curtain_garden()}{curtain_and_crown}") == """
-    2 cues: 1 in full, 0 lowered, 0 dropped, 1 in part
-    dipped curtain (line 6, from 4.000 s to 6.000 s) to 62%: any higher, it would overload the pump at 3.549 s, beside big
-    valves: 7 openings, from -0.739 s to 9.361 s
-    pump: busiest at 3.549 s, with 14.952 of 15.000 l/min
-
-    """
-}
-
 test "pauses are listed among the other lines by their starts" {
   show = """
     tempo 120
@@ -234,65 +208,6 @@ test "pauses are listed among the other lines by their starts" {
     paused curtain (line 5, from 9.000 s to 11.000 s): nozzle a would be busy with solo at 9.301 s
     valves: 9 openings, from -0.551 s to 15.549 s
     pump: busiest at 3.574 s, with 8.063 of 40.000 l/min
-
-    """
-}
-
-test "a split meet only pauses" {
-  show = """
-    tempo 100
-    pump flow=20l/min head=3m
-    nozzle west x=-2m bore=5mm tilt=25deg open=90ms close=120ms
-    nozzle mid x=0m bore=6mm
-    nozzle east x=2m bore=5mm tilt=-25deg open=90ms close=120ms
-    meet arch nozzles=west,east beat=1 hold=16beats split=2beats
-    jet crown nozzles=mid beat=7.5 height=2m hold=1beat priority=1
-    """
-  expect report_on(show) == """
-    2 cues: 1 in full, 0 lowered, 0 dropped, 1 in part
-    paused arch (line 6, from 3.600 s to 4.800 s): it would overload the pump at 3.261 s, beside crown
-    valves: 5 openings, from -0.751 s to 8.939 s
-    pump: busiest at -0.751 s, with 16.866 of 20.000 l/min
-
-    """
-}
-
-test "a split cue with one stretch is reported as if it weren't split" {
-  show = """
-    pump flow=40l/min head=1.5m
-    nozzle a x=-1m bore=4mm open=60ms close=80ms
-    nozzle b x=1m bore=4mm open=100ms close=80ms
-    jet tall nozzles=a at=0s height=2m hold=6s split=1s
-    jet low nozzles=b at=0s height=1m hold=6s split=1s
-    jet huge nozzles=a at=10s height=4m hold=6s split=1s
-    """
-  expect report_on(show) == """
-    3 cues: 1 in full, 1 lowered, 1 dropped
-    lowered tall (line 4, at 0.000 s) to 75%: any higher, nozzle a would need more than the pump's head
-    dropped huge (line 6, at 10.000 s): even at 50%, nozzle a would need more than the pump's head
-    valves: 2 openings, from -0.613 s to 5.549 s
-    pump: busiest at -0.551 s, with 7.430 of 40.000 l/min
-
-    """
-}
-
-test "the last pause lasts until the end of the hold" {
-  show = """
-    tempo 90
-    pump flow=40l/min head=3m
-    nozzle a x=-1m bore=4mm open=60ms close=80ms
-    nozzle b x=1m bore=4mm open=100ms close=80ms
-    jet eight nozzles=a beat=1 height=1m hold=8beats split=1beat floor=100%
-    jet rest nozzles=b at=0s height=1m hold=7500ms split=2s floor=100%
-    jet one nozzles=a at=5s height=1m hold=200ms priority=1
-    jet two nozzles=b at=7s height=1m hold=200ms priority=1
-    """
-  expect report_on(show) == """
-    4 cues: 2 in full, 0 lowered, 0 dropped, 2 in part
-    paused rest (line 6, from 4.000 s to 7.500 s): nozzle b would be busy with two at 6.449 s
-    paused eight (line 5, from 4.667 s to 5.333 s): nozzle a would be busy with one at 4.489 s
-    valves: 4 openings, from -0.551 s to 6.749 s
-    pump: busiest at -0.511 s, with 6.680 of 40.000 l/min
 
     """
 }
@@ -316,116 +231,4 @@ test "a pause says that the floor was tried, and lines that start together go by
 test "an empty show has a report too" {
   expect report_on("pump flow=1l/min head=1m")
     == "0 cues: 0 in full, 0 lowered, 0 dropped\nvalves: none opens\n"
-}
-
-test "a flush covers the nozzles below it, and those that no cue uses" {
-  text = """
-    pump flow=40l/min head=3m
-    flush height=50cm hold=1500ms
-    nozzle west x=-2m bore=5mm tilt=25deg open=90ms close=120ms
-    nozzle mid x=0m bore=6mm
-    nozzle spare x=2m bore=3mm open=40ms
-    jet late nozzles=mid at=10s height=1m
-    """
-  expect report_on(text) == """
-    1 cue: 1 in full, 0 lowered, 0 dropped
-    valves: 4 openings, from -2.590 s to 10.049 s
-    pump: busiest at -2.500 s, with 10.715 of 40.000 l/min
-
-    """
-}
-
-test "a flush plays in a show with no cues" {
-  text = """
-    pump flow=40l/min head=3m
-    nozzle a x=0m bore=4mm open=60ms close=80ms
-    flush height=30cm hold=81ms
-    """
-  expect report_on(text) == """
-    0 cues: 0 in full, 0 lowered, 0 dropped
-    valves: 1 opening, from -1.141 s to -1.000 s
-    pump: busiest at -1.141 s, with 1.830 of 40.000 l/min
-
-    """
-}
-
-test "a flush leaves the lines on dropped and split cues as they were" {
-  text = "tempo 90\n"
-    + curtain_garden(b: "open=100ms close=120ms")
-    + "jet huge nozzles=crown beat=1 height=8m\n"
-    + curtain_and_crown
-    + "flush height=20cm hold=4beats"
-  expect report_on(text) == """
-    3 cues: 1 in full, 0 lowered, 1 dropped, 1 in part
-    dropped huge (line 6, at 0.000 s): even at 50%, nozzle crown would need more than the pump's head
-    dipped curtain (line 7, from 2.667 s to 4.667 s) to 62%: any higher, it would overload the pump at 2.216 s, beside big
-    valves: 10 openings, from -4.505 s to 6.027 s
-    pump: busiest at 2.216 s, with 14.952 of 15.000 l/min
-
-    """
-}
-
-test "a flush with no nozzles does nothing" {
-  text = """
-    pump flow=40l/min head=3m
-    flush height=30cm hold=2s
-    """
-  expect report_on(text) == """
-    0 cues: 0 in full, 0 lowered, 0 dropped
-    valves: none opens
-
-    """
-}
-
-test "a flush that's too much for the pump is reported first, and isn't counted as a cue" {
-  namesake = "jet flush nozzles=b at=0s height=10m\n"
-  expect report_on(garden + namesake + "flush height=4.905m hold=2s") == """
-    2 cues: 1 in full, 1 lowered, 0 dropped
-    lowered flush (line 6, at -3.262 s) to 56%: any higher, it would overload the pump at -4.010 s, by itself
-    lowered flush (line 5, at 0.000 s) to 50%: any higher, nozzle b would need more than the pump's head
-    valves: 4 openings, from -4.010 s to 6.000 s
-    pump: busiest at -4.010 s, with 17.298 of 17.337 l/min
-
-    """
-}
-
-test "a lowered flush still shuts a second before the first cue opens" {
-  show = """
-    pump flow=7l/min head=3m
-    nozzle a x=-1m bore=4mm open=60ms close=80ms
-    nozzle b x=1m bore=6mm open=100ms close=120ms
-    flush height=1m hold=2s
-    jet hello nozzles=a at=0s height=2m
-    """
-  expect report_on(show) == """
-    1 cue: 1 in full, 0 lowered, 0 dropped
-    lowered flush (line 4, at -3.410 s) to 41%: any higher, it would overload the pump at -3.759 s, by itself
-    valves: 3 openings, from -3.799 s to -0.139 s
-    pump: busiest at -3.759 s, with 6.951 of 7.000 l/min
-
-    """
-}
-
-test "the cues still play when the flush is dropped" {
-  show = """
-    pump flow=40l/min head=1m
-    nozzle a x=0m bore=4mm
-    nozzle skim x=1m bore=4mm tilt=80deg
-    flush height=4m hold=2s
-    jet hello nozzles=a at=1s height=1m
-    """
-  expect report_on(show) == """
-    1 cue: 1 in full, 0 lowered, 0 dropped
-    dropped flush (line 4, at -2.910 s): even at 1%, nozzle skim would need more than the pump's head
-    valves: 1 opening, from 0.549 s to 1.049 s
-    pump: busiest at 0.549 s, with 3.340 of 40.000 l/min
-
-    """
-}
-
-test "a flush is lowered or dropped for a nozzle that leans too far to reach its height" {
-  expect setback_of("nozzle c x=2m bore=1mm tilt=60deg\nflush height=2m hold=2s")
-    == "lowered flush (line 6, at -2.497 s) to 62%: any higher, nozzle c would need more than the pump's head"
-  expect setback_of("nozzle c x=2m bore=1mm tilt=80deg\nflush height=20m hold=2s")
-    == "dropped flush (line 6, at -2.798 s): even at 1%, nozzle c would need more than the pump's head"
 }

@@ -1,5 +1,7 @@
 import random
-import ./shows { mistake_in, refusal }
+import server/scenarios { CommandResult, run_command, write_file }
+import ./main { with_tool }
+import ./shows { mistake_in, pair, refusal }
 
 const garden = """
   tempo 120
@@ -213,6 +215,24 @@ test "a flush that's too short for a nozzle below it is refused at its own line"
   expect refusal(garden, "flush height=30cm hold={each("300ms", "300.9ms")}\n{below}")
     == "a hold of 300ms is too short, since d takes 300ms to close"
   expect refusal(garden, "flush height=30cm hold=301ms\n{below}") == "accepted"
+}
+
+test "a mistake in a flush exits with 1, and names its line" with scenarios {
+  with_tool(() => {
+    (lines, message) = each(
+      (
+        "{pair}flush height=30cm hold=2s\nflush height=30cm hold=1s",
+        "line 5: the show already has a flush",
+      ),
+      (
+        "flush height=30cm hold=120ms\n{pair}",
+        "line 2: a hold of 120ms is too short, since b takes 120ms to close",
+      ),
+      ("{pair}flush height=30cm", "line 4: hold= is missing"),
+    )
+    write_file("bad", "pump flow=40l/min head=3m\n{lines}")
+    expect run_command("bad") == CommandResult { exit_code: 1, stderr: "fountain: {message}\n" }
+  })
 }
 
 test "a show needs a pump" {
