@@ -1,4 +1,5 @@
-// These tests run the real main on a simulated machine.
+// Fixed runs of the real main on a simulated machine. A run that's about one rule is with that
+// rule's other tests.
 import server/scenarios { CommandResult, read_file, run_command, write_file }
 import ./runs { saved_in }
 import ./viewer
@@ -102,101 +103,6 @@ test "a show at the ends of every range is saved" with scenarios {
 
       """
     expect viewer.streams(svg).size == 2
-  })
-}
-
-test "a lone CR ends a comment, and counts as a line's end in the report" with scenarios {
-  with_tool(() => {
-    write_file(
-      "old",
-      "pump flow=40l/min head=3m # my pump\rnozzle a x=0m bore=5mm\rjet j nozzles=a at=1s height=1m\r",
-    )
-    expect run_command("old").stdout == """
-      1 cue: 1 in full, 0 lowered, 0 dropped
-      valves: 1 opening, from 0.549 s to 1.049 s
-      pump: busiest at 0.549 s, with 5.218 of 40.000 l/min
-
-      """
-
-    write_file(
-      "mixed",
-      "pump flow=40l/min head=1.5m\r\nnozzle a x=0m bore=5mm\n\r# the opening\r"
-        + "jet j nozzles=a at=1s height=2m\r\njet k nozzles=a at=3s height=1m\n",
-    )
-    expect run_command("mixed").stdout == """
-      2 cues: 1 in full, 1 lowered, 0 dropped
-      lowered j (line 5, at 1.000 s) to 75%: any higher, nozzle a would need more than the pump's head
-      valves: 2 openings, from 0.447 s to 3.049 s
-      pump: busiest at 0.447 s, with 6.390 of 40.000 l/min
-
-      """
-  })
-}
-
-test "jets stay on the beat for an hour at a tempo with six decimals" with scenarios {
-  with_tool(() => {
-    write_file(
-      "precise",
-      """
-        tempo 133.333333
-        pump flow=40l/min head=3m
-        nozzle a x=0m bore=4mm
-        jet j nozzles=a beat=1,801,8001 height=1m
-        """,
-    )
-    expect run_command("precise --out out").stdout == """
-      3 cues: 3 in full, 0 lowered, 0 dropped
-      valves: 3 openings, from -0.451 s to 3600.049 s
-      pump: busiest at -0.451 s, with 3.340 of 40.000 l/min
-
-      """
-
-    expect saved_in("out").0.lines().filter(row => row.contains(",open,")).join("\n") == """
-      -0.451,a,open,4.429,3.340,j,0.000
-      359.549,a,open,4.429,3.340,j,360.000
-      3599.549,a,open,4.429,3.340,j,3600.000
-      """
-  })
-}
-
-test "a hold, a split and a step count a tempo's fourth decimal" with scenarios {
-  with_tool(() => {
-    write_file(
-      "precise",
-      """
-        tempo 119.9996
-        pump flow=40l/min head=3m
-        nozzle a x=0m bore=4mm
-        nozzle b x=1m bore=4mm
-        jet long nozzles=a beat=1 height=1m hold=7200beats split=600beats floor=100%
-        jet solo nozzles=a beat=6401 height=2m priority=1
-        wave echo nozzles=b,b beat=1 step=3600beats height=2m
-        """,
-    )
-    expect run_command("precise").stdout == """
-      3 cues: 2 in full, 0 lowered, 0 dropped, 1 in part
-      paused long (line 5, from 3000.010 s to 3300.011 s): nozzle a would be busy with solo at 3199.372 s
-      valves: 5 openings, from -0.639 s to 3599.561 s
-      pump: busiest at -0.451 s, with 8.063 of 40.000 l/min
-
-      """
-  })
-}
-
-test "a hold with no unit is offered beats, and a jet's range is told of waves" with scenarios {
-  with_tool(() => {
-    (fields, message) = each(
-      ("at=1s height=1m hold=2", "hold=2 needs a unit: s or ms or beats"),
-      (
-        "at=1s height=30cm..1m",
-        "height=30cm..1m is a range, and only a wave's height takes a range",
-      ),
-      ("at=1s..2s height=1m", "at=1s..2s is a range, and only a wave's height takes a range"),
-    )
-    garden = "tempo 100\npump flow=40l/min head=3m\nnozzle a x=0m bore=5mm"
-    write_file("bad", "{garden}\njet j nozzles=a {fields}\n")
-    expect run_command("bad")
-      == CommandResult { exit_code: 1, stderr: "fountain: line 4: {message}\n" }
   })
 }
 

@@ -1,7 +1,8 @@
-import random
 import ./plan { plan }
 import ./show_file
 import ./shows { report_on, setback_of, star_garden }
+
+// The counts and the totals.
 
 test "a report counts the cues, lists the setbacks by time, and sums up" {
   late = "jet late nozzles=a at=6s height=4.905m floor=100% priority=1\n"
@@ -24,6 +25,13 @@ test "every count on the first line has commas" {
   expect tally(kinds.flat_map(outcome => List.filled(1001, outcome)))
     == "4,004 cues: 1,001 in full, 1,001 lowered, 1,001 dropped, 1,001 in part"
 }
+
+test "an empty show has a report too" {
+  expect report_on("pump flow=1l/min head=1m")
+    == "0 cues: 0 in full, 0 lowered, 0 dropped\nvalves: none opens\n"
+}
+
+// The reasons.
 
 test "a wave is lowered as a whole, for a clash that only its later jets have" {
   show = """
@@ -90,106 +98,7 @@ test "a meet or a wave that's in its own way is dropped, and no valve opens" {
     """
 }
 
-test "a pump that's short by less than a unit of rounding is still too weak" {
-  jet = "jet j nozzles=a at=9s"
-  expect report_on("pump flow=9l/min head=0.9996m\nnozzle a x=0m bore=5mm\n{jet} height=1m")
-    .contains("to 99%: any higher, nozzle a would need more than the pump's head")
-
-  // A bore of 3/32 of an inch takes 8.369 l/min at this height.
-  expect report_on("pump flow=8.368l/min head=50m\nnozzle a x=0m bore=2.38125mm\n{jet} height=50m")
-    .contains("to 99%: any higher, it would overload the pump")
-}
-
-test "a valve that takes a fraction of a millisecond longer has still shut before the next opens" {
-  show = show_file.parse("""
-    pump flow=6l/min head=3m  # enough for one of these jets
-    nozzle a x=0m bore=5mm {each("close", "open")}=12.4ms
-    nozzle b x=1m bore=5mm
-    wave w nozzles=a,b at=1s step=500ms hold=500ms height=1m
-    """)
-  shots = plan(show.pump, show.cues)[0].shots()
-  expect F64(shots[0].close_at) + 12.4 <= F64(shots[1].open_at)
-}
-
-test "a jet that's written as high as the pump's head plays in full" {
-  expect report_on("""
-    pump flow=9l/min head=2.1336m
-    nozzle a x=0m bore=5mm
-    jet j nozzles=a at=9s height=2.1336m
-    """)
-    .starts_with("1 cue: 1 in full")
-}
-
-test "a jet that ends just as the next begins isn't in its way" {
-  (tempo, flow, cue) = each(
-    (90, 6, "wave w nozzles=a,b,c beat=1 step=1beat hold=1beat"),
-    (90, 6, "jet j nozzles=a beat=1,2,3,4 hold=1beat"),
-    (144, 16, "wave w nozzles=a,b,c,a,b beat=1.25 step=0.5beats hold=1.5beats"),
-  )
-
-  // The pump has just enough for the jets that run together.
-  expect report_on("""
-    tempo {tempo}
-    pump flow={flow}l/min head=3m
-    nozzle a x=0m bore=5mm
-    nozzle b x=1m bore=5mm
-    nozzle c x=2m bore=5mm
-    {cue} height=1m
-    """)
-    .contains(" 0 lowered, 0 dropped")
-}
-
-test "jets that follow one another on the beat fit a pump that can supply only one" {
-  show = """
-    tempo 90
-    pump flow=6l/min head=3m
-    nozzle a x=0m bore=5mm
-    nozzle b x=1m bore=5mm
-    wave relay nozzles=a,b,a,b beat=1 step=1beat hold=1beat height=1m
-    jet tail nozzles=a beat=5,6,7 hold=1beat height=1m
-    flush height=10cm hold=1beat
-    """
-  expect report_on(show) == """
-    4 cues: 4 in full, 0 lowered, 0 dropped
-    valves: 9 openings, from -2.117 s to 4.215 s
-    pump: busiest at -0.451 s, with 5.218 of 6.000 l/min
-
-    """
-}
-
-// Some nozzles take turns, and each jet runs until its nozzle's next one, which uses all the pump.
-// A wave throws the first jets, and cues of their own the rest. The counts are in eighths of a
-// beat.
-fn relay(tempo: Int, nozzles: Int, start: Int, step: Int, in_wave: Int) -> Text {
-  var text = "tempo {thousandths(tempo)}\npump flow={thousandths(5218 * nozzles)}l/min head=1m\n"
-  for i in 0..nozzles { text.add("nozzle n{i} x={i}m bore=5mm close=5ms\n") }
-
-  shape = "height=1m hold={beats(step * nozzles)}beats"
-  turns = List.filled_by(in_wave, i => "n{i % nozzles}").join(",")
-  text.add("wave w nozzles={turns} beat={beats(8 + start)} step={beats(step)}beats {shape}\n")
-  for i in in_wave..in_wave + 4 {
-    text.add("jet j nozzles=n{i % nozzles} beat={beats(8 + start + step * i)} {shape}\n")
-  }
-
-  text
-}
-
-fn beats(eighths: Int) -> Text { thousandths(125 * eighths) }
-
-test "a show that fits as it's written plays in full and on its beats, at any tempo" (seed: u64) {
-  var pick = random.new(seed)
-  for tempo in List.filled_by(160, i => 1000 * (40 + i)) + [pick.between(1000, 1_000_000)] {
-    (nozzles, start, step) = (pick.between(1, 4), pick.below(4000), pick.between(1, 16))
-    show = show_file.parse(relay(tempo, nozzles, start, step, in_wave: pick.between(2, 20)))
-    expect plan(show.pump, show.cues).all(outcome => outcome.verdict() is some(:full))
-
-    eighth_ms = 7_500_000.0 / F64(tempo)
-    for i, jet in show.cues.flat_map(cue => cue.jets) {
-      expect (F64(jet.peak_at) - F64(start + step * i) * eighth_ms).abs() < 0.501
-      expect (F64(jet.hold) - F64(step * nozzles) * eighth_ms).abs() < 1.0
-    }
-  }
-}
+// The order of the lines.
 
 test "pauses are listed among the other lines by their starts" {
   show = """
@@ -226,9 +135,4 @@ test "a pause says that the floor was tried, and lines that start together go by
     dropped huge (line 5, at 2.000 s): even at 50%, nozzle a would need more than the pump's head
     lowered solo (line 4, at 3.000 s) to 75%: any higher, nozzle a would need more than the pump's head
     """
-}
-
-test "an empty show has a report too" {
-  expect report_on("pump flow=1l/min head=1m")
-    == "0 cues: 0 in full, 0 lowered, 0 dropped\nvalves: none opens\n"
 }

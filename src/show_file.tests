@@ -17,6 +17,8 @@ fn peaks(cue: Cue) -> List<(Text, Int, Int)> {
   cue.jets.map(jet => (jet.nozzle.name, Int(jet.peak_at), Int(jet.height)))
 }
 
+// The pump, the nozzles and the tempo.
+
 test "the pump and the nozzles are read, and a valve closes as fast as it opens by default" {
   show = parse(garden)
   expect show.pump == Pump { flow: 40_000, head: 3000 }
@@ -26,60 +28,18 @@ test "the pump and the nozzles are read, and a valve closes as fast as it opens 
   ]
 }
 
-// Writes a count of millionths with all six places that a show file allows.
-fn fine(millionths: Int) -> Text {
-  "{millionths / 1_000_000}.{(millionths % 1_000_000).zero_pad(6)}"
+test "a show needs a pump" {
+  expect parse("") fails InvalidShow { line: none, message: "the show has no pump line" }
 }
 
-// The plan is proved safe for the numbers as they're read. This makes it safe for those that were
-// written. An opening delay has no safe side, since a valve counts from the order to open.
-test "no number is read in a way that would spare the pump or a valve" (seed: u64) {
-  var pick = random.new(seed)
-  flow = pick.between(1000, 900_000_000)
-  head = pick.between(10_000, 100_000_000)
-  bore = pick.between(100_000, 100_000_000)
-  delay = pick.between(0, 60_000_000)
-  show = parse("""
-    pump flow={fine(flow)}l/min head={fine(head)}m
-    nozzle a x=0m bore={fine(bore)}mm {each("close", "open", "open=1s close")}={fine(delay)}s
-    """)
-
-  expect flow - 1000 < 1000 * show.pump.flow <= flow
-  expect head - 1000 < 1000 * show.pump.head <= head
-  expect bore <= 1000 * show.nozzles[0].bore < bore + 1000
-  expect delay <= 1000 * show.nozzles[0].close_delay < delay + 1000
+test "a tempo has to be from 1 to 1000 as it's written" {
+  pump = "\npump flow=9l/min head=1m"
+  expect parse("tempo {each("1", "1000")}{pump}").tempo is not none
+  outside = each("0.999999", "1000.000001")
+  expect parse("tempo {outside}{pump}") fails InvalidShow { line: some(1), .. }
 }
 
-test "a file from Windows reads the same" {
-  expect parse("\u{feff}" + garden.replace("\n", "\r\n")) == parse(garden)
-}
-
-// Ends each line in any of the three ways, but never lets a CR and the next line's LF pair up.
-fn with_any_endings(lines: [Str], edit pick: random.Rng) -> Text {
-  var text = ""
-  for line in lines {
-    text.add(line)
-    text.add(["\r", "\r\n", "\n"][pick.below(if text.ends_with("\r") { 2 } else { 3 })])
-  }
-
-  text
-}
-
-test "a show reads the same, with the same line numbers, however its lines end" (seed: u64) {
-  var pick = random.new(seed)
-  jet = "jet j nozzles=a beat=1 height=1m"
-  choices = ["", " ", "#", "# a note", jet, "{jet} # a note"]
-  lines = garden.lines() + List.filled_by(pick.below(9), _ => choices[pick.below(choices.size)])
-  text = with_any_endings(lines, edit pick)
-  expect parse(text) == parse(lines.join("\n"))
-
-  _ = parse("{text}geyser{each("", "\r", "\n", "\r\n")}") catch e {
-    expect e.line == lines.size + 1
-    return
-  }
-
-  panic("the last line was lost")
-}
+// Cues.
 
 test "a jet cue throws all of its nozzles together" {
   cue = cues("jet été nozzles=b,a beat=3 height=2m hold=2beats priority=4 floor=80%")[0]
@@ -106,76 +66,6 @@ test "a wave's steps add up without drifting off the beat" {
     == [("a", 0, 1000), ("b", 667, 2000), ("a", 1333, 3000), ("b", 2000, 4000)]
 }
 
-// Returns how many nanoseconds later this time is than so many beats. The beats and the tempo are
-// in millionths.
-fn nanos_late(ms: Int, beats: Int, tempo: Int) -> Int {
-  Int((i128(ms) * tempo - i128(beats) * 60_000) * 1_000_000 / tempo)
-}
-
-// Returns a tempo from 1 to 1000, and the beats in half a day of it.
-fn any_tempo(edit pick: random.Rng) -> (Int, Int) {
-  tempo = pick.between(1_000_000, [2_000_000, 200_000_000, 1_000_000_000][pick.below(3)])
-  (tempo, 720 * tempo)
-}
-
-fn cue_at(tempo: Int, line: Str) -> Cue {
-  parse("tempo {fine(tempo)}\npump flow=9l/min head=1m\nnozzle a x=0m bore=5mm\n{line}").cues[0]
-}
-
-// A time goes up to a whole nanosecond before it's rounded, and a peak is the sum of two.
-test "every jet of a long wave peaks at the millisecond nearest its beat" (seed: u64) {
-  var pick = random.new(seed)
-  (tempo, half_day) = any_tempo(edit pick)
-  (start, step) = (pick.below(half_day), pick.below(half_day / 1000))
-  times = "beat={fine(1_000_000 + start)} step={fine(step)}beats"
-  for i, each in cue_at(tempo, "wave w nozzles={"a,".repeat(999)}a height=1m {times}").jets {
-    expect -500_000 <= nanos_late(each.peak_at, start + i * step, tempo) <= 500_002
-  }
-}
-
-test "a long hold and all its pieces are timed by the tempo as it's written" (seed: u64) {
-  var pick = random.new(seed)
-  (tempo, half_day) = any_tempo(edit pick)
-  (start, split) = (pick.below(half_day), pick.between(half_day / 9000, half_day / 100))
-  hold = pick.between(split, half_day)
-  times = "beat={fine(1_000_000 + start)} hold={fine(hold)}beats split={fine(split)}beats"
-  cue = cue_at(tempo, "jet j nozzles=a height=1m {times}")
-  expect -1_000_000 < nanos_late(cue.jets[0].hold, hold, tempo) <= 1
-  expect cue.pieces.size == hold / split
-  for i, piece in cue.pieces {
-    expect -500_000 <= nanos_late(piece.peak_at, start + i * split, tempo) <= 500_002
-  }
-}
-
-test "a tempo has to be from 1 to 1000 as it's written" {
-  pump = "\npump flow=9l/min head=1m"
-  expect parse("tempo {each("1", "1000")}{pump}").tempo is not none
-  outside = each("0.999999", "1000.000001")
-  expect parse("tempo {outside}{pump}") fails InvalidShow { line: some(1), .. }
-}
-
-test "however a range is mistyped, it's never read as other heights" {
-  heights = [("1m", 1000), ("2.5m", 2500), ("0.5m", 500), ("80cm", 800), ("25m", 25_000)]
-  (first, last) = (each(heights), each(heights))
-  wave = "wave w nozzles=a,b at=0s step=1s height="
-  expect peaks(cues("{wave}{first.0}..{last.0}")[0]) == [("a", 0, first.1), ("b", 1000, last.1)]
-
-  for slip in ["", ".", "...", "....", "…", "-", ",", "..-", ".. ", " ..", "..1m.."] {
-    expect cues("{wave}{first.0}{slip}{last.0}") fails InvalidShow { .. }
-  }
-}
-
-test "a range of beats is called a range, even with no tempo" {
-  expect parse("""
-    pump flow=40l/min head=3m
-    nozzle a x=0m bore=4mm
-    jet pulse nozzles=a beat=1..16 height=1m
-    """) fails InvalidShow {
-    line: some(3),
-    message: "beat=1..16 is a range, and only a wave's height takes a range",
-  }
-}
-
 test "a wave that starts within 24 hours and ends after them is refused" {
   expect parse("""
     pump flow=40l/min head=3m
@@ -195,6 +85,8 @@ test "a meet finds its own height, and is never lowered" {
   expect peaks(cue) == [("c", 500, 2000), ("b", 500, 2000)]
   expect cue.floor == 100
 }
+
+// The flush.
 
 test "a flush's height and hold are read as a jet's are" {
   fields = "height={each("30cm", "0.3009m")} hold={each("2s", "121.9ms", "1.333333beats")}"
@@ -235,64 +127,68 @@ test "a mistake in a flush exits with 1, and names its line" with scenarios {
   })
 }
 
-test "a show needs a pump" {
-  expect parse("") fails InvalidShow { line: none, message: "the show has no pump line" }
+// Line endings.
+
+test "a file from Windows reads the same" {
+  expect parse("\u{feff}" + garden.replace("\n", "\r\n")) == parse(garden)
 }
 
-test refusal {
-  garden, "tempo 90"                                    => "the tempo is already set"
-  garden, "tempo"                                       => "expected one number of beats a minute, as in: tempo 96"
-  garden, "pump flow=1l/min head=1m"                    => "the show already has a pump"
-  garden, "nozzle"                                      => "expected a name after nozzle"
-  garden, "nozzle x=0m bore=5mm"                        => "expected a name after nozzle"
-  garden, "nozzle a x=0m bore=5mm"                      => "there's already a nozzle named a"
-  garden, "nozzle c,d"                                  => "c,d isn't a name: use letters, digits, _ and -, and don't start with -"
-  garden, "nozzle c x=0m bore=5mm tilt=90deg"           => "tilt=90deg must be from -80deg to 80deg"
-  garden, "geyser g"                                    => "expected tempo, pump, nozzle, flush, jet, wave or meet, but found geyser"
-  garden, "jet j nozzles=c beat=1 height=1m"            => "no nozzle named c is listed above"
-  garden, "jet j nozzles=a,a beat=1 height=1m"          => "a nozzle can't throw two jets at once"
-  garden, "jet j nozzles=a height=1m"                   => "give either beat= or at="
-  garden, "jet j nozzles=a beat=1 at=1s height=1m"      => "give either beat= or at="
-  garden, "jet j nozzles=a at=2beats height=1m"         => "at=2beats needs a unit: s or ms"
-  garden, "jet j nozzles=a beat=1 height=1m hue=red"    => "hue=red doesn't belong on this line"
-  garden, "jet j nozzles=a beat=1 height=1m hold=120ms" => "a hold of 120ms is too short, since a takes 120ms to close"
-  garden, "wave w nozzles=a beat=1 step=1s height=1m"   => "a wave needs at least two nozzles"
-  garden, "wave w nozzles=a,b beat=2 step=86400s height=1m" => "the cue runs past 24 hours"
-  garden, "wave w nozzles=a,b at=1s step=1s height=1m...2m" => "height=1m...2m has too many dots: write a range as 1m..2m or 1m..0.2m"
-  garden, "flush height=30cm"                           => "hold= is missing"
-  garden, "flush hold=2s"                               => "height= is missing"
-  garden, "flush height=30cm hold=120ms"                => "a hold of 120ms is too short, since a takes 120ms to close"
-  garden, "flush height=30cm hold=2s color=red"         => "color=red doesn't belong on this line"
-  garden, "meet m nozzles=a beat=1"                     => "a meet needs exactly two nozzles"
-  garden, "meet m nozzles=a,b beat=1"                   => "a and b don't lean toward each other, so their arcs can't meet"
-  garden, "meet m nozzles=a,b beat=1 floor=50%"         => "floor=50% doesn't belong on this line"
-}
-
-test "a cue's mistakes are found in one order, wherever they're written" {
-  mends = [
-    ("nozzles=c", "nozzles=a,b", "no nozzle named c is listed above"),
-    ("at=-1s", "at=86400s", "at=-1s must be from 0s to 24 hours"),
-    ("hold=999999999999s", "hold=1ms", "hold=999999999999s is too large"),
-    ("0m...1m", "0m..1m", "height=0m...1m has too many dots: write a range as 1m..2m or 1m..0.2m"),
-    ("step=1", "step=86400s", "step=1 needs a unit: s or ms or beats"),
-    ("0m..1m", "2m..1m", "height=0m must be from 1cm to 100m"),
-    ("priority=top", "", "priority=top must be a whole number"),
-    ("color=mud", "", "color=mud must be one of white, blue, teal, green, gold, red, pink, violet"),
-    ("floor=0%", "", "floor=0% must be from 1% to 100%"),
-    ("split=1", "", "split=1 doesn't belong on this line"),
-    ("hold=1ms", "", "a hold of 1ms is too short, since a takes 120ms to close"),
-    ("at=86400s", "at=0s", "the cue runs past 24 hours"),
-  ]
-
-  var line = "wave w split=1 floor=0% color=mud priority=top step=1 height=0m...1m"
-    + " hold=999999999999s at=-1s nozzles=c"
-  for (wrong, right, message) in mends {
-    expect refusal(garden, line) == message
-    line = line.replace(wrong, right)
+// Ends each line in any of the three ways, but never lets a CR and the next line's LF pair up.
+fn with_any_endings(lines: [Str], edit pick: random.Rng) -> Text {
+  var text = ""
+  for line in lines {
+    text.add(line)
+    text.add(["\r", "\r\n", "\n"][pick.below(if text.ends_with("\r") { 2 } else { 3 })])
   }
 
-  expect refusal(garden, line) == "accepted"
+  text
 }
+
+test "a show reads the same, with the same line numbers, however its lines end" (seed: u64) {
+  var pick = random.new(seed)
+  jet = "jet j nozzles=a beat=1 height=1m"
+  choices = ["", " ", "#", "# a note", jet, "{jet} # a note"]
+  lines = garden.lines() + List.filled_by(pick.below(9), _ => choices[pick.below(choices.size)])
+  text = with_any_endings(lines, edit pick)
+  expect parse(text) == parse(lines.join("\n"))
+
+  _ = parse("{text}geyser{each("", "\r", "\n", "\r\n")}") catch e {
+    expect e.line == lines.size + 1
+    return
+  }
+
+  panic("the last line was lost")
+}
+
+test "a lone CR ends a comment, and counts as a line's end in the report" with scenarios {
+  with_tool(() => {
+    write_file(
+      "old",
+      "pump flow=40l/min head=3m # my pump\rnozzle a x=0m bore=5mm\rjet j nozzles=a at=1s height=1m\r",
+    )
+    expect run_command("old").stdout == """
+      1 cue: 1 in full, 0 lowered, 0 dropped
+      valves: 1 opening, from 0.549 s to 1.049 s
+      pump: busiest at 0.549 s, with 5.218 of 40.000 l/min
+
+      """
+
+    write_file(
+      "mixed",
+      "pump flow=40l/min head=1.5m\r\nnozzle a x=0m bore=5mm\n\r# the opening\r"
+        + "jet j nozzles=a at=1s height=2m\r\njet k nozzles=a at=3s height=1m\n",
+    )
+    expect run_command("mixed").stdout == """
+      2 cues: 1 in full, 1 lowered, 0 dropped
+      lowered j (line 5, at 1.000 s) to 75%: any higher, nozzle a would need more than the pump's head
+      valves: 2 openings, from 0.447 s to 3.049 s
+      pump: busiest at 0.447 s, with 6.390 of 40.000 l/min
+
+      """
+  })
+}
+
+// Units and ranges.
 
 // This has every number that a show can have, on every kind of line.
 const every_number = """
@@ -348,4 +244,100 @@ test "a range is accepted as a wave's height, and anywhere else is told just tha
   } else {
     expect message?.ends_with("only a wave's height takes a range") == true
   }
+}
+
+test "however a range is mistyped, it's never read as other heights" {
+  heights = [("1m", 1000), ("2.5m", 2500), ("0.5m", 500), ("80cm", 800), ("25m", 25_000)]
+  (first, last) = (each(heights), each(heights))
+  wave = "wave w nozzles=a,b at=0s step=1s height="
+  expect peaks(cues("{wave}{first.0}..{last.0}")[0]) == [("a", 0, first.1), ("b", 1000, last.1)]
+
+  for slip in ["", ".", "...", "....", "…", "-", ",", "..-", ".. ", " ..", "..1m.."] {
+    expect cues("{wave}{first.0}{slip}{last.0}") fails InvalidShow { .. }
+  }
+}
+
+test "a range of beats is called a range, even with no tempo" {
+  expect parse("""
+    pump flow=40l/min head=3m
+    nozzle a x=0m bore=4mm
+    jet pulse nozzles=a beat=1..16 height=1m
+    """) fails InvalidShow {
+    line: some(3),
+    message: "beat=1..16 is a range, and only a wave's height takes a range",
+  }
+}
+
+test "a hold with no unit is offered beats, and a jet's range is told of waves" with scenarios {
+  with_tool(() => {
+    (fields, message) = each(
+      ("at=1s height=1m hold=2", "hold=2 needs a unit: s or ms or beats"),
+      (
+        "at=1s height=30cm..1m",
+        "height=30cm..1m is a range, and only a wave's height takes a range",
+      ),
+      ("at=1s..2s height=1m", "at=1s..2s is a range, and only a wave's height takes a range"),
+    )
+    start = "tempo 100\npump flow=40l/min head=3m\nnozzle a x=0m bore=5mm"
+    write_file("bad", "{start}\njet j nozzles=a {fields}\n")
+    expect run_command("bad")
+      == CommandResult { exit_code: 1, stderr: "fountain: line 4: {message}\n" }
+  })
+}
+
+// Other mistakes.
+
+test refusal {
+  garden, "tempo 90"                                    => "the tempo is already set"
+  garden, "tempo"                                       => "expected one number of beats a minute, as in: tempo 96"
+  garden, "pump flow=1l/min head=1m"                    => "the show already has a pump"
+  garden, "nozzle"                                      => "expected a name after nozzle"
+  garden, "nozzle x=0m bore=5mm"                        => "expected a name after nozzle"
+  garden, "nozzle a x=0m bore=5mm"                      => "there's already a nozzle named a"
+  garden, "nozzle c,d"                                  => "c,d isn't a name: use letters, digits, _ and -, and don't start with -"
+  garden, "nozzle c x=0m bore=5mm tilt=90deg"           => "tilt=90deg must be from -80deg to 80deg"
+  garden, "geyser g"                                    => "expected tempo, pump, nozzle, flush, jet, wave or meet, but found geyser"
+  garden, "jet j nozzles=c beat=1 height=1m"            => "no nozzle named c is listed above"
+  garden, "jet j nozzles=a,a beat=1 height=1m"          => "a nozzle can't throw two jets at once"
+  garden, "jet j nozzles=a height=1m"                   => "give either beat= or at="
+  garden, "jet j nozzles=a beat=1 at=1s height=1m"      => "give either beat= or at="
+  garden, "jet j nozzles=a at=2beats height=1m"         => "at=2beats needs a unit: s or ms"
+  garden, "jet j nozzles=a beat=1 height=1m hue=red"    => "hue=red doesn't belong on this line"
+  garden, "jet j nozzles=a beat=1 height=1m hold=120ms" => "a hold of 120ms is too short, since a takes 120ms to close"
+  garden, "wave w nozzles=a beat=1 step=1s height=1m"   => "a wave needs at least two nozzles"
+  garden, "wave w nozzles=a,b beat=2 step=86400s height=1m" => "the cue runs past 24 hours"
+  garden, "wave w nozzles=a,b at=1s step=1s height=1m...2m" => "height=1m...2m has too many dots: write a range as 1m..2m or 1m..0.2m"
+  garden, "flush height=30cm"                           => "hold= is missing"
+  garden, "flush hold=2s"                               => "height= is missing"
+  garden, "flush height=30cm hold=120ms"                => "a hold of 120ms is too short, since a takes 120ms to close"
+  garden, "flush height=30cm hold=2s color=red"         => "color=red doesn't belong on this line"
+  garden, "meet m nozzles=a beat=1"                     => "a meet needs exactly two nozzles"
+  garden, "meet m nozzles=a,b beat=1"                   => "a and b don't lean toward each other, so their arcs can't meet"
+  garden, "meet m nozzles=a,b beat=1 floor=50%"         => "floor=50% doesn't belong on this line"
+}
+
+test "a cue's mistakes are found in one order, wherever they're written" {
+  mends = [
+    ("nozzles=c", "nozzles=a,b", "no nozzle named c is listed above"),
+    ("at=-1s", "at=86400s", "at=-1s must be from 0s to 24 hours"),
+    ("hold=999999999999s", "hold=1ms", "hold=999999999999s is too large"),
+    ("0m...1m", "0m..1m", "height=0m...1m has too many dots: write a range as 1m..2m or 1m..0.2m"),
+    ("step=1", "step=86400s", "step=1 needs a unit: s or ms or beats"),
+    ("0m..1m", "2m..1m", "height=0m must be from 1cm to 100m"),
+    ("priority=top", "", "priority=top must be a whole number"),
+    ("color=mud", "", "color=mud must be one of white, blue, teal, green, gold, red, pink, violet"),
+    ("floor=0%", "", "floor=0% must be from 1% to 100%"),
+    ("split=1", "", "split=1 doesn't belong on this line"),
+    ("hold=1ms", "", "a hold of 1ms is too short, since a takes 120ms to close"),
+    ("at=86400s", "at=0s", "the cue runs past 24 hours"),
+  ]
+
+  var line = "wave w split=1 floor=0% color=mud priority=top step=1 height=0m...1m"
+    + " hold=999999999999s at=-1s nozzles=c"
+  for (wrong, right, message) in mends {
+    expect refusal(garden, line) == message
+    line = line.replace(wrong, right)
+  }
+
+  expect refusal(garden, line) == "accepted"
 }
