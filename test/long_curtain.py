@@ -1,36 +1,28 @@
 #!/usr/bin/env python3
-"""Runs a curtain of 10,000 pieces through $PROGRAM, and audits its valve list against its report.
-
-The audit uses schoolbook physics, and shares no code with the program.
-"""
-import csv
-import math
-import os
+"""Runs a curtain of 10,000 pieces through $PROGRAM, and audits its valve list against its report."""
 import random
 import re
-import subprocess
 
-PUMP_L_PER_MIN, GRAVITY, BEAT_MS, PIECES = 15, 9.81, 60_000 / 90, 10_000
-NOZZLES = {"a": (4, 60, 90), "b": (4, 100, 80), "crown": (6, 0, 0)}  # bore, open and close
+from audit import Nozzle, check_pump, ms, replay
+from command import run_show
+
+PUMP_L_PER_MIN, HEAD_M, BEAT_MS, PIECES = 15, 3, 60_000 / 90, 10_000
+NOZZLES = [
+    Nozzle("a", x_cm=0, bore_mm=4, open_delay=60, close_delay=90),
+    Nozzle("b", x_cm=100, bore_mm=4, open_delay=100, close_delay=80),
+    Nozzle("crown", x_cm=200, bore_mm=6),
+]
 pick = random.Random(7)
 
-lines = ["tempo 90", f"pump flow={PUMP_L_PER_MIN}l/min head=3m"]
-for i, (name, (bore, opens, closes)) in enumerate(NOZZLES.items()):
-    lines.append(f"nozzle {name} x={i}m bore={bore}mm open={opens}ms close={closes}ms")
+lines = ["tempo 90", f"pump flow={PUMP_L_PER_MIN}l/min head={HEAD_M}m"]
+lines += [nozzle.line() for nozzle in NOZZLES]
 lines.append(f"jet curtain nozzles=a,b beat=1 height=2m hold={PIECES}beats split=1beat")
 for beat in range(3, PIECES, 5):
     nozzle, height = pick.choice(["a", "crown", "crown"]), pick.randint(60, 150)
     lines.append(f"jet rival nozzles={nozzle} beat={beat} height={height}cm priority=1")
 
-with open("curtain.show", "w") as file:
-    file.write("\n".join(lines))
-report = subprocess.check_output([os.environ["PROGRAM"], "curtain.show", "-o", "out"], text=True)
+report = run_show(lines, "-o", "out")
 assert report.startswith("2,001 cues: 2,000 in full, 0 lowered, 0 dropped, 1 in part\n")
-
-
-def ms(seconds):
-    return round(float(seconds) * 1000)
-
 
 # These are the pieces' levels, if the report is the whole truth.
 peaks = [round(i * BEAT_MS) for i in range(PIECES)]
@@ -49,28 +41,10 @@ expected = {
     for name in "ab"
 }
 
-running, shut_at, changes = {}, {}, []
-with open("out/valves.csv") as file:
-    for row in csv.DictReader(file):
-        at, name = ms(row["time_s"]), row["nozzle"]
-        bore, opens, closes = NOZZLES[name]
-        if row["action"] == "close":
-            shut_at[name] = at + closes
-            changes.append((shut_at[name], -running.pop(name)))
-            continue
-
-        assert name not in running and at >= shut_at.get(name, at), row
-        speed, peak = float(row["speed_m_per_s"]), ms(row["peak_s"])
-        assert abs(at + opens + 1000 * speed / GRAVITY - peak) < 0.7, row
-        if row["cue"] == "curtain":
-            assert abs(speed**2 / (2 * GRAVITY) - expected.pop((name, peak))) < 0.002, row
-        running[name] = math.pi * (bore / 2000) ** 2 * speed * 60_000
-        changes.append((at, running[name]))
-
-assert not running, "a valve was left open"
+openings = replay("out/valves.csv", NOZZLES)
+check_pump(openings, PUMP_L_PER_MIN, HEAD_M)
+for opening in openings:
+    assert opening.peaks_at(opening.stated_peak), opening
+    if opening.cue == "curtain":
+        assert opening.reaches(expected.pop((opening.nozzle.name, opening.stated_peak))), opening
 assert not expected, "a stretch is missing, and wasn't reported"
-
-load = 0
-for at, change in sorted(changes):
-    load += change
-    assert load <= PUMP_L_PER_MIN, f"the pump is overloaded at {at} ms"

@@ -1,53 +1,45 @@
 #!/usr/bin/env python3
-"""Flushes 2,000 nozzles for 24 hours through $PROGRAM, on a pump that's too small for that.
-
-The audit uses schoolbook physics, and shares no code with the program.
-"""
-import csv
-import math
-import os
+"""Flushes 2,000 nozzles for 24 hours through $PROGRAM, on a pump that's too small for that."""
 import re
-import subprocess
 
-NOZZLES, PUMP_L_PER_MIN, HEIGHT_M, HOLD_MS, GRAVITY = 2000, 1500, 0.3, 86_400_000, 9.81
-delays = {f"n{i}": (30 * i, 60_000 - 30 * i) for i in range(NOZZLES)}  # open and close
+from audit import Nozzle, check_pump, flow, replay, speed_for
+from command import run_show
 
-lines = [f"pump flow={PUMP_L_PER_MIN}l/min head=3m", f"flush height={HEIGHT_M}m hold={HOLD_MS}ms"]
-for name, (opens, closes) in delays.items():
-    lines.append(f"nozzle {name} x=0m bore=4mm open={opens}ms close={closes}ms")
-lines.append(f"jet first nozzles=n{NOZZLES - 1} at=0s height=3m")
+PUMP_L_PER_MIN, HEAD_M, HEIGHT_M, HOLD_MS = 1500, 3, 0.3, 86_400_000
+NOZZLES = [
+    Nozzle(f"n{i}", x_cm=0, bore_mm=4, open_delay=30 * i, close_delay=60_000 - 30 * i)
+    for i in range(2000)
+]
 
-with open("flush.show", "w") as file:
-    file.write("\n".join(lines))
-report = subprocess.check_output([os.environ["PROGRAM"], "flush.show", "-o", "out"], text=True)
+lines = [
+    f"pump flow={PUMP_L_PER_MIN}l/min head={HEAD_M}m",
+    f"flush height={HEIGHT_M}m hold={HOLD_MS}ms",
+    *(nozzle.line() for nozzle in NOZZLES),
+    f"jet first nozzles={NOZZLES[-1].name} at=0s height=3m",
+]
+report = run_show(lines, "-o", "out")
 assert report.startswith("1 cue: 1 in full, 0 lowered, 0 dropped\nlowered flush (line 2, ")
 level = int(re.search(r" to (\d+)%", report)[1])
 
 
 def speed_at(percent):
-    return math.sqrt(2 * GRAVITY * HEIGHT_M * percent / 100)
+    return speed_for(HEIGHT_M * percent / 100)
 
 
-def flow(speed):
-    return math.pi * 0.002**2 * speed * 60_000
+def demand_at(percent):
+    return sum(flow(nozzle.bore_mm, speed_at(percent)) for nozzle in NOZZLES)
 
 
-def ms(row):
-    return round(float(row["time_s"]) * 1000)
+assert demand_at(level) <= PUMP_L_PER_MIN < demand_at(level + 1)
 
+openings = replay("out/valves.csv", NOZZLES)
+check_pump(openings, PUMP_L_PER_MIN, HEAD_M)
+*flushes, first = openings
+assert first.cue == "first"
+assert sorted(flush.nozzle.name for flush in flushes) == sorted(nozzle.name for nozzle in NOZZLES)
 
-assert NOZZLES * flow(speed_at(level)) <= PUMP_L_PER_MIN < NOZZLES * flow(speed_at(level + 1))
-
-with open("out/valves.csv") as file:
-    *flushes, first_order, _ = csv.DictReader(file)
-assert (first_order["cue"], first_order["action"]) == ("first", "open")
-
-shut_at = ms(first_order) - 1000
-assert sorted((row["nozzle"], ms(row), row["action"], row["cue"]) for row in flushes) == sorted(
-    (name, at, action, "flush")
-    for name, (opens, closes) in delays.items()
-    for at, action in [(shut_at - HOLD_MS - opens, "open"), (shut_at - closes, "close")]
-)
-for row in flushes:
-    if row["action"] == "open":
-        assert 0 <= speed_at(level) - float(row["speed_m_per_s"]) < 0.001, row
+shut_at = first.open_at - 1000
+for flush in flushes:
+    leaves_at = flush.open_at + flush.nozzle.open_delay
+    assert (flush.cue, leaves_at, flush.shut_at()) == ("flush", shut_at - HOLD_MS, shut_at), flush
+    assert 0 <= speed_at(level) - flush.speed < 0.001, flush

@@ -1,34 +1,28 @@
 #!/usr/bin/env python3
-"""Runs a crowded show of an hour through $PROGRAM, and audits what it writes.
-
-The audit replays the valve list with schoolbook physics, and shares no code with the program.
-"""
-import csv
-import math
-import os
+"""Runs a crowded show of an hour through $PROGRAM, and audits what it writes."""
 import random
 import re
-import subprocess
 from xml.etree import ElementTree
 
-PUMP_L_PER_MIN, HEAD_M, GRAVITY = 60, 3, 9.81
+from audit import Nozzle, check_pump, replay
+from command import run_show
+
+PUMP_L_PER_MIN, HEAD_M = 60, 3
 pick = random.Random(7)
 
 nozzles = {
-    f"n{i}": dict(
-        bore=pick.randint(3, 7),
-        tilt=pick.choice([0, 0, 15, -30]),
-        open=pick.randint(0, 150),
-        close=pick.randint(0, 150),
+    f"n{i}": Nozzle(
+        f"n{i}",
+        x_cm=i * 30,
+        bore_mm=pick.randint(3, 7),
+        tilt_deg=pick.choice([0, 0, 15, -30]),
+        open_delay=pick.randint(0, 150),
+        close_delay=pick.randint(0, 150),
     )
     for i in range(24)
 }
 lines = ["tempo 120", f"pump flow={PUMP_L_PER_MIN}l/min head={HEAD_M}m"]
-for i, (name, n) in enumerate(nozzles.items()):
-    lines.append(
-        f"nozzle {name} x={i * 30}cm bore={n['bore']}mm tilt={n['tilt']}deg"
-        f" open={n['open']}ms close={n['close']}ms"
-    )
+lines += [nozzle.line() for nozzle in nozzles.values()]
 
 # Each cue is a list of the jets that it asks for: a nozzle, a peak in ms and a height in m.
 cues = {}
@@ -41,9 +35,7 @@ for i in range(6000):
         f" hold={pick.randint(200, 900)}ms priority={pick.randint(0, 5)}"
     )
 
-with open("long.show", "w") as file:
-    file.write("\n".join(lines))
-report = subprocess.check_output([os.environ["PROGRAM"], "long.show", "-o", "out"], text=True)
+report = run_show(lines, "-o", "out")
 lowered = dict(re.findall(r"^lowered (\w+) .*? to (\d+)%", report, re.M))
 dropped = set(re.findall(r"^dropped (\w+)", report, re.M))
 assert len(lowered) > 100 and len(dropped) > 100 and len(lowered) + len(dropped) < 4000
@@ -56,39 +48,16 @@ expected = {
     for name, peak, height in jets
 }
 
-running, shut_at, changes, previous = {}, {}, [], -math.inf
-with open("out/valves.csv") as file:
-    for row in csv.DictReader(file):
-        at, name = round(float(row["time_s"]) * 1000), row["nozzle"]
-        nozzle = nozzles[name]
-        assert at >= previous, row
-        previous = at
-        if row["action"] == "close":
-            shut_at[name] = at + nozzle["close"]
-            changes.append((shut_at[name], -running.pop(name)))
-            continue
-
-        assert name not in running and at >= shut_at.get(name, at), row
-        speed = float(row["speed_m_per_s"])
-        upward = speed * math.cos(math.radians(nozzle["tilt"]))
-        peak, height = expected.pop((row["cue"], name))
-        assert abs(at + nozzle["open"] + 1000 * upward / GRAVITY - peak) < 0.7, row
-        assert abs(upward**2 / (2 * GRAVITY) - height) < 0.002, row
-        assert speed**2 / (2 * GRAVITY) <= HEAD_M, row
-        running[name] = math.pi * (nozzle["bore"] / 2000) ** 2 * speed * 60_000
-        changes.append((at, running[name]))
-
-assert not running, "a valve was left open"
+openings = replay("out/valves.csv", nozzles.values())
+check_pump(openings, PUMP_L_PER_MIN, HEAD_M)
+for opening in openings:
+    peak, height = expected.pop((opening.cue, opening.nozzle.name))
+    assert opening.peaks_at(peak) and opening.reaches(height), opening
 assert not expected, "a jet is missing, and wasn't reported"
-
-load = 0
-for at, change in sorted(changes):
-    load += change
-    assert load <= PUMP_L_PER_MIN, f"the pump is overloaded at {at} ms"
 
 # The picture is well-formed XML, with one lamp for each opening.
 lamps = 0
 for _, element in ElementTree.iterparse("out/show.svg"):
     lamps += element.get("attributeName") == "display"
     element.clear()
-assert lamps == len(changes) // 2
+assert lamps == len(openings)

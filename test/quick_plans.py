@@ -1,32 +1,18 @@
 #!/usr/bin/env python3
 """Checks that $PROGRAM plans an hour's show in seconds, whatever its cues are like."""
 import itertools
-import os
 import random
-import resource
-import signal
-import subprocess
 
-# This is processor time, so a busy machine doesn't count. It leaves room for a slow one.
-MOST_SECONDS = 20
+from command import run_show
 
-
-def limit_time():
-    resource.setrlimit(resource.RLIMIT_CPU, (MOST_SECONDS, MOST_SECONDS + 1))
+MOST_SECONDS = 20  # This leaves room for a slow machine.
 
 
 def plan(flow, nozzles, cues):
     """Returns the report's lines."""
     lines = ["tempo 100", f"pump flow={flow}l/min head=3m"]
     lines += [f"nozzle {name} x=0m bore=4mm open=60ms close=80ms" for name in nozzles]
-    with open("hour.show", "w") as file:
-        file.write("\n".join(lines + cues))
-
-    command = [os.environ["PROGRAM"], "hour.show"]
-    ran = subprocess.run(command, stdout=subprocess.PIPE, text=True, preexec_fn=limit_time)
-    assert ran.returncode != -signal.SIGXCPU, f"planning took over {MOST_SECONDS} s"
-    assert ran.returncode == 0
-    return ran.stdout.splitlines()
+    return run_show(lines + cues, most_seconds=MOST_SECONDS).splitlines()
 
 
 def listed(items):
