@@ -1,11 +1,19 @@
 # Fountain on the Beat
 
-Water has to leave early to peak on the beat. List your pump, nozzles and cues, and this command
-works out each valve's timings and speeds, and shares the pump among cues that compete. It saves a
-timed valve list and an animated SVG, and tells you which cues had to give way.
+This command times a garden fountain to music. Water has to leave its nozzle early to peak on the
+beat, so you list your pump, your nozzles and your cues in a show file, and the command works out
+when each valve opens and closes, and how fast its water leaves. If cues compete for the pump, it
+lowers or drops the less important one and tells you why. It saves a timed valve list for your
+controller, and an animated picture of the show.
+
+## Running a show
+
+From this folder, build the command and run it on the example:
 
     stet build -o fountain
     ./fountain examples/evening.show --out evening
+
+It prints this report:
 
     14 cues: 12 in full, 1 lowered, 1 dropped
     lowered chorus (line 22, at 14.400 s) to 93%: any higher, it would overload the pump at 13.721 s, beside finale, kiss
@@ -13,12 +21,11 @@ timed valve list and an animated SVG, and tells you which cues had to give way.
     valves: 47 openings, from -0.464 s to 15.992 s
     pump: busiest at 13.724 s, with 54.989 of 55.000 l/min
 
-Open evening/show.svg in a browser to watch it. The strip under the pond shows each cue's fate and
-the pump's load. The file takes about 10 KB for each opening, so a song plays well, but an hour of
-busy water is too much for a browser.
+Open evening/show.svg in a browser to watch the show. The strip under the pond shows each cue's fate
+and the pump's load.
 
 evening/valves.csv has the orders for your controller. Times count from the music's first beat, so
-the earliest can be negative.
+the earliest can be negative. It begins:
 
     time_s,nozzle,action,speed_m_per_s,flow_l_per_min,cue,peak_s
     -0.464,a,open,3.961,2.987,rise,0.000
@@ -28,6 +35,8 @@ Without `--out`, it only prints the report. It exits with 0 even if cues gave wa
 mistake in the show, 2 for a wrong option or a file it can't read, and 3 if it can't write.
 
 ## A show file
+
+A show file is plain text, with a line for the pump, for each nozzle and for each cue.
 
     tempo 100                       # beats a minute
     pump flow=40l/min head=3m
@@ -103,11 +112,35 @@ The valve list has `flush` as its cue, and the animation plays it in white. It c
 isn't counted as one, but it's in the report's `valves:` and `pump:` lines and the strip's pump load.
 
 If the pump can't supply all the nozzles at that height, the flush is lowered to the highest percent
-that it can, or dropped if even 1% is too much. It keeps its `hold`, and the report tells you:
+that it can, or dropped if even 1% is too much. It keeps its `hold`, and the report has a line like this:
 
     lowered flush (line 6, at -3.262 s) to 56%: any higher, it would overload the pump at -4.010 s, by itself
 
+## Limits
+
+- The picture takes up to about 10 KB for each opening of a valve, and a busy song's is jerky. In a
+  browser with no GPU, a picture of 720 openings played at 60 frames a second, one of 2,880 at 27,
+  and one of 6,400 at 10 or fewer. An hour of busy water is too much for a browser.
+- The valve list can't be saved without the picture. An hour of 48,009 openings writes 314 MB, and
+  takes about 680 MB of memory.
+- Jets of one height that follow one another on a nozzle need a `hold` that's shorter than their gap
+  by the valve's `open`. On every beat at tempo 120 with `open=100ms`, a hold of 400 ms plays in
+  full, and one of 401 ms doesn't.
+- One far-leaning nozzle can lower the flush for them all, since it needs more head to reach the same
+  height. With `head=3m`, one at `tilt=80deg` lowers a flush of 30 cm to 30%.
+
 ## What's proved, and what's only tested
+
+In short, the plan is proved. For every show, once its numbers have been read, the pump is never
+overloaded, every jet that plays peaks on its beat, a cue gives way only as far as it has to and is
+then reported, and every opening in the valve list has exactly one closing. Reading the show file,
+the report's wording, the animation and saving through a failure are only tested. Nothing here has
+been tried on a real fountain.
+
+The rest of this page gives the exact terms. `stet prove` checks the proofs, and
+`stet test --scripts` runs the tests.
+
+### Proved
 
 These are proved for every show, once its numbers have been read. Jets *fit* if the pump has the flow
 and the head for them, and their valves are free. A valve is in use from the order to open until it
@@ -151,11 +184,15 @@ The 0.61 ms leaves out the rounding that's done as the file is read. A cue's tim
 go to the nearest millisecond, and each can move a real peak by another 0.5 ms. The tempo isn't
 rounded.
 
+### Checked on every run
+
 Three things are checked each time that a file is read: that its numbers are in range, that a `hold`
 outlasts its valve's `close`, and that a split cue's pieces cover its hold and are long enough to
 change level.
 
-These are only tested:
+### Only tested
+
+These are tested, and not proved:
 
 - Reading the show file: line endings, beats, units and their rounding, what a refusal says, a tilt's
   sine and cosine, the shapes of waves, that each jet gets its cue's time and height, that cues are
@@ -179,10 +216,13 @@ These are only tested:
 - That both files are saved under their names, each whole through a kill, a power cut or a full disk,
   and that neither those nor a second run leaves a picture beside another show's valve list.
 
-src/main.tests runs generated shows through the command, and checks the valve list, each reason and
-the picture with physics of its own. It also compares split cues with their pieces, each run as an
-ordinary cue, and shows with a flush and without it. test/long_show.py runs an hour of 6,000 crowded
-cues, and audits the saved valve list against the report's verdicts. test/long_curtain.py does the
-same for a curtain of 10,000 pieces, and test/long_flush.py for a flush of 2,000 nozzles.
-test/quick_plans.py times long shows of wide, long, spread-out and split cues that give way. Each
-takes under 3 seconds, and fails at 20. Nothing here has been tried on a real fountain.
+Generated shows are run through the command. src/physics.tests checks their valve lists and each
+reason with physics of its own, and src/animation.tests checks their pictures. src/split_model.tests
+compares split cues with their pieces, each run as an ordinary cue, and src/flush.tests compares
+shows with a flush and without it.
+
+The scripts in test/ run the built command on large shows. long_show.py runs an hour of 6,000 crowded
+cues, and audits the saved valve list against the report's verdicts. long_curtain.py does the same
+for a curtain of 10,000 pieces, and long_flush.py for a flush of 2,000 nozzles. quick_plans.py times
+long shows of wide, long, spread-out and split cues that give way. Each of those takes under 3
+seconds, and fails at 20.

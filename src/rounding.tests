@@ -103,6 +103,17 @@ test "jets that follow one another on the beat fit a pump that can supply only o
     """
 }
 
+test "a hold has to leave room for the next jet's opening delay, as README.md says" {
+  show = """
+    tempo 120
+    pump flow=40l/min head=3m
+    nozzle a x=0m bore=4mm open=100ms
+    jet j nozzles=a beat=1,2,3,4 height=1m
+    """
+  expect report_on("{show} hold=400ms").starts_with("4 cues: 4 in full")
+  expect report_on("{show} hold=401ms").starts_with("4 cues: 1 in full, 3 lowered")
+}
+
 // Some nozzles take turns, and each jet runs until its nozzle's next one, which uses all the pump.
 // A wave throws the first jets, and cues of their own the rest. The counts are in eighths of a
 // beat.
