@@ -118,7 +118,7 @@ that it can, or dropped if even 1% is too much. It keeps its `hold`, and the rep
 
 ## Limits
 
-- The picture takes up to about 10 KB for each opening of a valve, and a busy song's is jerky. In a
+- The picture takes about 10 KB for each opening of a valve, and a busy song's is jerky. In a
   browser with no GPU, a picture of 720 openings played at 60 frames a second, one of 2,880 at 27,
   and one of 6,400 at 10 or fewer. An hour of busy water is too much for a browser.
 - The valve list can't be saved without the picture. An hour of 48,009 openings writes 314 MB, and
